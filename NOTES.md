@@ -1,0 +1,19 @@
+# Notes
+
+## Open questions about the spec
+- **Do two endless keys collide if they first meet past the largest Int?** We say yes, since a key
+  with no end goes on forever. The insertion is refused, and names the exact number as an i128. A
+  user who only cares about Ints can give a key the end `Int.max_value()`.
+- **Does an exception stay part of its key?** We say no, since the spec's keys are plain
+  progressions. Cutting a number out leaves up to two keys, each with a copy of the value.
+- **Is a key's end included?** We say yes.
+
+## Rules that must always hold
+1. No number ever has two owners.
+2. A key is refused only if it would share a number. The refusal names the first such number, and
+   changes nothing.
+3. A collision is found without walking the progressions, however far away it is.
+4. Dividing a key keeps exactly the numbers that it covered, and a cut frees just the one number.
+5. Looking a number up finds its owner, and a walk gives each occupied number once, in order.
+6. A suggested start fits, and no earlier one does.
+7. Overflow is reported. No number wraps around, or is silently dropped.
