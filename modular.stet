@@ -1,0 +1,71 @@
+// The one piece of number theory that the package needs: when a hand that moves round a dial in
+// equal steps first lands in a given arc.
+
+part proofs/modular
+
+import cost
+
+must only panic explicitly
+
+// Whether a hand that starts at `position`, on a dial with `size` marks, is on one of the marks
+// from 0 to `arc` after `moves` steps.
+pub spec fn lands(position: Int, step: Int, size: Int, arc: Int, moves: Int) -> Bool {
+  size > 0 and (position + step * moves) % size <= arc
+}
+
+// How many rounds Euclid's algorithm takes.
+pub spec fn euclid_rounds(larger: Int, smaller: Int) -> Int {
+  claim result >= 1
+  decreases max(smaller, 0)
+
+  if smaller <= 0 or larger <= 0 { 1 } else { 1 + euclid_rounds(smaller, larger % smaller) }
+}
+
+// Returns the fewest moves after which the hand is on one of the marks from 0 to `arc`, or none if
+// it never is. With an arc of 0, that solves a linear congruence.
+//
+// Each lap round the dial shifts the hand by `size % step` against its own steps, so finding the
+// lap on which it lands is the same problem on a dial with `step` marks. The sizes shrink as they
+// do in Euclid's algorithm, so the recursion is shallow.
+pub fn first_landing(position: Int, step: Int, size: Int, arc: Int) -> Int? {
+  require 0 <= position < size, 0 <= step < size, 0 <= arc
+  claim if result is some(moves) {
+    0 <= moves < size and lands(position, step, size, arc, moves)
+  }
+
+  claim every moves: i128 {
+    if moves >= 0 and lands(position, step, size, arc, moves) {
+      result is some(fewest) and fewest <= moves
+    }
+  }
+
+  claim cost.steps() <= euclid_rounds(size, step)
+  decreases size
+
+  if position <= arc { return 0 }
+  if step == 0 { return none }
+
+  lap_position = (size - position + arc) % step
+
+  // allow(deep-input): `euclid_is_short` proves that there are at most 128 levels.
+  extra_laps = first_landing(lap_position, size % step, step, arc)
+  prove every moves: i128 {
+    if moves >= 0 and lands(position, step, size, arc, moves) {
+      extra_laps is some(laps) and size * (laps + 1) - position <= step * moves
+    }
+  } by {
+    landing_has_lap(position, step, size, arc, moves)
+    spec lap = (position + step * moves) / size - 1
+    prove 0 <= lap <= moves
+    prove lands(lap_position, size % step, step, arc, i128(lap))
+    prove extra_laps is some(laps) and laps <= lap
+    mul_monotonic((extra_laps else 0) + 1, lap + 1, size)
+  }
+
+  laps = try extra_laps + 1
+  proof product_grows(size, laps, Int.max_value(), Int.max_value())
+  distance = i128(size) * laps - position
+  moves = (distance + step - 1) / step
+  proof lap_has_landing(position, step, size, arc, laps - 1, moves)
+  Int(moves)
+}
