@@ -1,0 +1,151 @@
+// Arithmetic progressions, and the arithmetic on them. Nothing here walks one.
+
+part proofs/progression
+
+import cost
+import ./modular
+
+must only panic explicitly
+
+// The numbers start, start + step, start + 2 * step and so on, up to `last`. If `last` is none they
+// go on forever, even past the largest Int.
+//
+// A set of numbers has just one spelling, so two progressions are equal if they cover the same
+// numbers. That's why `last` is always one of them, and a single number has a step of 1.
+pub type Progression { pub readonly start: Int, pub readonly step: Int, pub readonly last: Int? }
+  claim @step >= 1
+  claim if @last is some(last) { last >= @start and (last - @start) % @step == 0 }
+  claim if @last == @start { @step == 1 }
+
+Progression is Equal
+
+pub type Invalid = step_not_positive | ends_before_start
+
+Invalid is Shown {
+  fn text(self) -> Text {
+    match self {
+      :step_not_positive => "a step has to be at least 1"
+      :ends_before_start => "a progression can't end before it starts"
+    }
+  }
+}
+
+// What a progression means. The package's claims are all in terms of this.
+pub spec fn Progression.covers(self, number: Int) -> Bool {
+  is_term(@start, @step, number) and is_within(number, @last)
+}
+
+pub spec fn is_term(start: Int, step: Int, number: Int) -> Bool {
+  step >= 1 and number >= start and (number - start) % step == 0
+}
+
+pub spec fn is_within(number: Int, end: Int?) -> Bool { end is none or number <= (end else 0) }
+
+// The end is included, and needn't be one of the progression's numbers.
+pub fn Progression.new(start: Int, step: Int, end: Int? = none) -> Progression fails Invalid {
+  claim fails == (step < 1 or not is_within(start, end))
+  claim if succeeds {
+    every n: i128 {
+      result.covers(n) == (is_term(start, step, n) and is_within(n, end))
+    }
+  }
+
+  if step < 1 { fail :step_not_positive }
+  if end is some(limit) and limit < start { fail :ends_before_start }
+  spanning(start, step, end)
+}
+
+pub fn Progression.single(number: Int) -> Progression {
+  claim every n: i128 { result.covers(n) == (n == number) }
+
+  Progression { start: number, step: 1, last: number }
+}
+
+// Makes the one spelling of a progression whose parts are known to be valid.
+fn spanning(start: Int, step: Int, end: Int?) -> Progression {
+  proved require step >= 1, is_within(start, end)
+  claim result.start == start
+  claim every n: i128 {
+    result.covers(n) == (is_term(start, step, n) and is_within(n, end))
+  }
+
+  limit = end else return Progression { start, step, last: none }
+  last = Int(limit - (i128(limit) - start) % step)
+  proof last_term(start, step, limit)
+  prove every n: i128 {
+    if is_term(start, step, n) and n <= limit { n <= last }
+  } by {
+    terms_are_apart(start, step, last, n)
+  }
+
+  Progression { start, step: if last == start { 1 } else { step }, last }
+}
+
+pub fn Progression.has(self, number: Int) -> Bool {
+  claim result == @covers(number)
+
+  number >= @start and not @ends_before(number) and (i128(number) - @start) % @step == 0
+}
+
+pub fn Progression.ends_before(self, number: i128) -> Bool { @last is some(last) and last < number }
+
+// Returns the first of its numbers that's at least `low`, or none if it has ended by then.
+pub fn Progression.first_from(self, low: Int) -> i128? {
+  claim if result is some(first) { @covers(first) and low <= first < max(low, @start) + @step }
+  claim every n: i128 {
+    if @covers(n) and n >= low { result is some(first) and first <= n }
+  }
+
+  if low <= @start { return @start }
+  behind = i128(low) - 1 - @start
+  first = i128(low) - 1 - behind % @step + @step
+  proof last_term(@start, @step, low - 1)
+  proof term_after(@start, @step, first - @step, 1)
+  prove every n: i128 {
+    if @covers(n) and n >= low { first <= n }
+  } by {
+    terms_are_apart(@start, @step, first - @step, n)
+  }
+
+  if @ends_before(first) { none } else { first }
+}
+
+// Returns the first number that both cover, or none if they never meet. Two large steps may first
+// meet far past the largest Int, but never past the largest i128.
+pub fn Progression.first_shared(self, other: Progression) -> i128? {
+  claim if result is some(first) { @covers(first) and other.covers(first) }
+  claim every n: i128 {
+    if @covers(n) and other.covers(n) { result is some(first) and first <= n }
+  }
+
+  claim cost.steps() <= 200
+
+  base = try @first_from(other.start)
+  position = Int((base - other.start) % other.step)
+  landing = modular.first_landing(position, @step % other.step, other.step, 0)
+  proof modular.euclid_is_short(other.step, @step % other.step)
+  prove every n: i128 {
+    if @covers(n) and other.covers(n) { landing is some(moves) and base + @step * moves <= n }
+  } by {
+    terms_are_apart(@start, @step, base, n)
+    spec taken = (n - base) / @step
+    prove 0 <= taken <= n - base
+    modular.reduced_hand(base - other.start, @step, other.step, taken)
+    prove modular.lands(position, @step % other.step, other.step, 0, taken)
+    mul_monotonic(landing else 0, taken, @step)
+  }
+
+  moves = try landing
+  proof product_grows(@step, moves, Int.max_value(), Int.max_value())
+  first = base + i128(@step) * moves
+  proof modular.reduced_hand(base - other.start, @step, other.step, moves)
+  proof term_after(@start, @step, base, moves)
+  if @ends_before(first) or other.ends_before(first) { none } else { first }
+}
+
+Progression is Shown {
+  fn text(self) -> Text {
+    last = @last else return "every {@step} from {@start}"
+    if last == @start { "only {@start}" } else { "every {@step} from {@start} to {last}" }
+  }
+}

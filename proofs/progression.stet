@@ -1,0 +1,29 @@
+part of progression
+
+// Whole steps from a term lead to a term.
+pub proof fn term_after(start: Int, step: Int, term: Int, moves: Int) {
+  require is_term(start, step, term), term + step * moves >= start
+  claim is_term(start, step, term + step * moves)
+
+  modular.remainder_is(term + step * moves - start, step, (term - start) / step + moves, 0)
+}
+
+// Two terms are a whole number of steps apart.
+pub proof fn terms_are_apart(start: Int, step: Int, a: Int, b: Int) {
+  require is_term(start, step, a), is_term(start, step, b)
+  claim if a <= b { is_term(a, step, b) and b == a + step * ((b - a) / step) }
+  claim if a < b { a + step <= b }
+
+  if a <= b {
+    modular.remainder_is(b - a, step, (b - start) / step - (a - start) / step, 0)
+  }
+}
+
+// Rounding a limit down by the remainder gives a term.
+proof fn last_term(start: Int, step: Int, limit: Int) {
+  require step >= 1, start <= limit
+  claim is_term(start, step, limit - (limit - start) % step)
+
+  mul_nonnegative((limit - start) / step, step)
+  modular.remainder_is(limit - (limit - start) % step - start, step, (limit - start) / step, 0)
+}

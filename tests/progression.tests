@@ -1,0 +1,41 @@
+import repeating { Progression }
+import ./model { Plain, Small, numbers_of }
+
+const top = Int.max_value()
+const bottom = Int.min_value()
+
+expect Progression(4, 0) fails :step_not_positive
+expect Progression(4, -6) fails :step_not_positive
+expect Progression(4, 6, end: 3) fails :ends_before_start
+
+expect Progression(4, 6, end: 21) == Progression(4, 6, end: 16)
+expect Progression(4, 6, end: 9) == Progression.single(4)
+expect Progression(bottom, top, end: top).last == top - 1
+
+expect "{Progression(4, 6)}" == "every 6 from 4"
+expect "{Progression(4, 6, end: 21)}" == "every 6 from 4 to 16"
+expect "{Progression.single(-4)}" == "only -4"
+
+test "a progression has the numbers that counting gives" (plain: Plain, number: Small) {
+  key = plain.key()
+  expect numbers_of(key) == plain.numbers()
+  expect key.has(number) == plain.numbers().has(number)
+  expect key.first_from(number) == plain.numbers().first_where(n => n >= number).map(n => i128(n))
+}
+
+test "the first shared number is the one that counting finds" (a: Plain, b: Plain) {
+  others = Set.of(b.numbers())
+  first = a.numbers().first_where(n => others.has(n))
+  expect a.key().first_shared(b.key()) == first.map(n => i128(n))
+}
+
+test "a collision far in the future is found at once" {
+  a = Progression(0, 1_000_000_007)
+  expect a.first_shared(Progression(1, 1_000_000_009)) == 500_000_007_500_000_028
+  expect a.first_shared(Progression(1, 1_000_000_009, end: 500_000_000_000_000_000)) is none
+}
+
+test "a collision past the largest Int is named exactly" {
+  first = Progression(0, top).first_shared(Progression(-1, top - 1))
+  expect first == i128(top) * (top - 2)
+}
