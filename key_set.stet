@@ -1,0 +1,170 @@
+// A set of progressions that share no number, with an index for finding those that meet another.
+//
+// Keys with the same step form a *group*, and those of a group that also leave the same remainder,
+// or *phase*, form a *lane*. The keys of a lane lie one after another. A search visits each group,
+// but skips the lanes and the stretches of a lane that can't meet what it's looking for.
+
+part proofs/key_set
+
+import sorted { SortedMap }
+import ./modular
+import ./progression { Progression }
+
+must only panic explicitly
+
+// A key's place in the index: its step, its phase and its reach.
+type Slot = (Int, Int, Int)
+
+pub type KeySet { slots: SortedMap<Slot, Progression> }
+  claim @slots.is_valid()
+  claim every entry in @slots.entries() { entry.key == slot_of(entry.value) }
+  // No number has two owners.
+  claim every a in @slots.entries() {
+    every b in @slots.entries() { a.value == b.value or are_apart(a.value, b.value) }
+  }
+
+// `number` is the first that a new key would share with any other, and `owner` is the key that has
+// it. It's an i128 since two endless keys may first meet past the largest Int.
+pub data Collision { number: i128, owner: Progression }
+
+Collision is Shown {
+  fn text(self) -> Text { "{@number} already belongs to the key \"{@owner}\"" }
+}
+
+pub spec fn KeySet.holds(self, key: Progression) -> Bool {
+  any entry in @slots.entries() { entry.value == key }
+}
+
+pub spec fn are_apart(a: Progression, b: Progression) -> Bool {
+  every n: i128 { not (a.covers(n) and b.covers(n)) }
+}
+
+pub fn KeySet.new() -> KeySet {
+  claim every key: Progression { not result.holds(key) }
+
+  KeySet { slots: SortedMap.new() }
+}
+
+pub fn KeySet.add(edit self, key: Progression) {
+  proved require every other: Progression {
+    if @holds(other) { are_apart(key, other) }
+  }
+
+  claim every other: Progression { @holds(other) == (other == key or (old self).holds(other)) }
+
+  prove every entry in @slots.entries() { entry.key != slot_of(key) } by {
+    same_slot_meets(key, entry.value)
+  }
+
+  _ = @slots.put(slot_of(key), key)
+}
+
+pub fn KeySet.remove(edit self, key: Progression) {
+  proved require @holds(key)
+  claim every other: Progression { @holds(other) == (other != key and (old self).holds(other)) }
+
+  prove every entry in @slots.entries() {
+    if entry.key == slot_of(key) { entry.value == key }
+  } by {
+    same_slot_meets(key, entry.value)
+  }
+
+  _ = @slots.remove(slot_of(key))
+}
+
+// Returns the first number that `key` shares with any key of the set.
+pub fn KeySet.first_collision(self, key: Progression) -> Collision? {
+  claim if result is some(found) {
+    @holds(found.owner) and found.owner.covers(found.number) and key.covers(found.number)
+  }
+
+  claim every other: Progression {
+    if @holds(other) { is_no_later(result, key, other) }
+  }
+
+  var earliest: Collision? = none, cursor: Slot = (1, 0, key.start)
+  loop {
+    invariant if earliest is some(found) {
+      @holds(found.owner) and found.owner.covers(found.number) and key.covers(found.number)
+    }
+
+    invariant every entry in @slots.entries() {
+      if entry.key < cursor { is_no_later(earliest, key, entry.value) }
+    }
+
+    decreases @slots.entries().count(entry => entry.key >= cursor)
+
+    other = @first_from(cursor) else return earliest
+    if key.first_shared(other) is some(number) and is_before(number, earliest) {
+      earliest = Collision { number, owner: other }
+    }
+
+    cursor = next_slot(key, other)
+    prove every entry in @slots.entries() {
+      if slot_of(other) < entry.key < cursor { are_apart(key, entry.value) }
+    } by {
+      skipped_is_apart(key, other, entry.value)
+    }
+  }
+}
+
+// Whether there's a collision at or before each number that the two keys share.
+pub spec fn is_no_later(collision: Collision?, key: Progression, other: Progression) -> Bool {
+  every n: i128 {
+    if key.covers(n) and other.covers(n) { collision is some(found) and found.number <= n }
+  }
+}
+
+fn is_before(number: i128, collision: Collision?) -> Bool {
+  collision is none or number < (collision?.number else 0)
+}
+
+// Returns the first key whose slot is at or after the cursor.
+fn KeySet.first_from(self, cursor: Slot) -> Progression? {
+  claim if result is some(key) { @holds(key) and slot_of(key) >= cursor }
+  claim every entry in @slots.entries() {
+    if entry.key >= cursor {
+      result is some(key) and (entry.value == key or slot_of(key) < entry.key)
+    }
+  }
+
+  var rest = @slots.iter().at_least(cursor)
+  rest.next()?.value
+}
+
+fn slot_of(key: Progression) -> Slot { (key.step, remainder(key.start, key.step), reach(key)) }
+
+// `floor_mod`, with a claim that the lemmas can use.
+fn remainder(n: Int, divisor: Int) -> Int {
+  require divisor >= 1
+  claim result == residue(n, divisor)
+
+  n.floor_mod(divisor)
+}
+
+// The last Int that a key could cover.
+fn reach(key: Progression) -> Int { key.last else Int.max_value() }
+
+// Returns the first slot after `visited`'s that could hold a key which meets `key`.
+fn next_slot(key: Progression, visited: Progression) -> Slot {
+  claim result > slot_of(visited)
+
+  (step, phase, lane_reach) = slot_of(visited)
+  spacing = phase_spacing(key, step)
+  phase_gap = remainder(remainder(key.start, spacing) - remainder(phase, spacing), spacing)
+  if phase_gap == 0 and lane_reach < reach(key) {
+    return (step, phase, max(lane_reach + 1, key.start))
+  }
+
+  // No phase is as large as its step, so that slot is past the end of the group.
+  jump = if phase_gap == 0 { spacing } else { phase_gap }
+  (step, phase + min(jump, step - phase), key.start)
+}
+
+// In the group of keys with this step, those that `key` can meet have phases this far apart.
+fn phase_spacing(key: Progression, step: Int) -> Int {
+  require step >= 1
+  claim result >= 1 and step % result == 0 and (key.last == key.start or key.step % result == 0)
+
+  if key.last == key.start { step } else { step.gcd(key.step) }
+}
