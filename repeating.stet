@@ -1,10 +1,101 @@
-// A map whose keys are arithmetic progressions that never share a number.
+// A map whose keys are arithmetic progressions that never share a number, for recurring slots such
+// as every sixth tick from the fourth.
 
 pub module
 
+import ./key_set { KeySet, are_apart }
 import ./progression
 
 must only panic explicitly
 
 pub type Progression = progression.Progression
 pub type Invalid = progression.Invalid
+pub type Collision = key_set.Collision
+
+pub type RepeatingMap<V: Owned> { index: KeySet, values: Map<Progression, V> }
+  claim every key: Progression { @index.holds(key) == @values.has(key) }
+
+pub fn RepeatingMap.new() -> RepeatingMap<V> {
+  claim every key: Progression { not result.has_key(key) }
+
+  RepeatingMap { index: KeySet(), values: Map() }
+}
+
+// The number of keys.
+pub fn RepeatingMap.size(self) -> Size { @values.size }
+
+// Returns the keys in the order of their starts.
+pub fn RepeatingMap.keys(self) -> List<Progression> { @values.keys().sorted_by(key => key.start) }
+
+pub fn RepeatingMap.has_key(self, key: Progression) -> Bool { @values.has(key) }
+
+// Returns the value that's stored under exactly this key. It can be changed in place.
+pub fn RepeatingMap.value_of(self, key: Progression) -> edit V? { @values.get(key) }
+
+// Returns the key that covers a number, or none if the number is free.
+pub fn RepeatingMap.owner(self, number: Int) -> Progression? {
+  claim every key: Progression { (result == key) == (@has_key(key) and key.covers(number)) }
+
+  @index.first_collision(Progression.single(number))?.owner
+}
+
+// Returns the value of the key that covers a number. It can be changed in place, for all of that
+// key's numbers.
+pub fn RepeatingMap.get(self, number: Int) -> edit V? { @values.get(try @owner(number)) }
+
+// Returns the reason why `insert` would refuse a key, or none if the key fits.
+pub fn RepeatingMap.first_collision(self, key: Progression) -> Collision? {
+  claim if result is some(found) { @is_first_collision(key, found) } else { @fits(key) }
+
+  @index.first_collision(key)
+}
+
+// Stores a value under a key, unless the key shares a number with one that's already there.
+pub fn RepeatingMap.insert(edit self, key: Progression, take value: V) fails Collision {
+  claim succeeds == (old self).fits(key)
+  claim if fails found {
+    @is_first_collision(key, found) and identical(self, old self)
+  }
+
+  claim if succeeds { identical(@value_of(key), some(old value)) }
+  claim every other: Progression {
+    other == key or identical(@value_of(other), (old self).value_of(other))
+  }
+
+  if @first_collision(key) is some(collision) { fail collision }
+  @index.add(key)
+  @values[key] = value
+}
+
+// Removes exactly this key and returns its value, or returns none if it isn't in the map.
+pub fn RepeatingMap.remove(edit self, key: Progression) -> V? {
+  claim identical(result, (old self).value_of(key)) and not @has_key(key)
+  claim every other: Progression {
+    other == key or identical(@value_of(other), (old self).value_of(other))
+  }
+
+  if not @has_key(key) { return none }
+  @index.remove(key)
+  @values.swap_remove(key)
+}
+
+// The claims above are written in terms of these definitions, which are never compiled.
+
+// Whether a key shares no number with any in the map.
+pub spec fn RepeatingMap.fits(self, key: Progression) -> Bool {
+  every other: Progression {
+    if @has_key(other) { are_apart(key, other) }
+  }
+}
+
+// Whether a key shares the collision's number with its owner, and no earlier number with any key.
+pub spec fn RepeatingMap.is_first_collision(self, key: Progression, found: Collision) -> Bool {
+  @has_key(found.owner)
+    and found.owner.covers(found.number)
+    and key.covers(found.number)
+    and every other: Progression {
+      every n: i128 {
+        if @has_key(other) and other.covers(n) and key.covers(n) { found.number <= n }
+      }
+    }
+}

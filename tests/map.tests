@@ -1,0 +1,78 @@
+import repeating { Collision, Progression, RepeatingMap }
+import ./model { Plain, Small, horizon, numbers_of }
+
+const top = Int.max_value()
+const bottom = Int.min_value()
+
+test "a refusal names the first number shared with any key, and changes nothing" {
+  var map = RepeatingMap<Text>()
+  map.insert(Progression(4, 6), "backup")
+  map.insert(Progression(3, 12), "report")
+  expect map.insert(Progression(0, 5), "ping") fails Collision { number: 10, .. }
+  expect map.insert(Progression(15, 5), "ping") fails Collision { number: 15, .. }
+  expect map.keys() == [Progression(3, 12), Progression(4, 6)] and map.get(0) is none
+  expect "{try map.first_collision(Progression(0, 5))}"
+    == "10 already belongs to the key \"every 6 from 4\""
+}
+
+test "a key can't be inserted twice" {
+  var map = RepeatingMap<Text>()
+  map.insert(Progression(4, 6), "first")
+  expect map.insert(Progression(4, 6), "second") fails Collision { number: 4, .. }
+  expect map.get(4) == "first"
+}
+
+test "endless keys that first meet past the largest Int collide, and bounded ones don't" {
+  var map = RepeatingMap<Int>()
+  map.insert(Progression(0, top), 1)
+  expect map.first_collision(Progression(-1, top - 1))?.number == i128(top) * (top - 2)
+  expect map.insert(Progression(-1, top - 1), 2) fails Collision { .. }
+  map.insert(Progression(-1, top - 1, end: top), 2)
+  expect map.get(top) == 1 and map.get(top - 2) == 2
+}
+
+test "the smallest and the largest Int can be owned" {
+  var map = RepeatingMap<Text>()
+  map.insert(Progression(bottom, 2), "even")
+  map.insert(Progression(bottom + 1, 2, end: top), "odd")
+  expect map.get(bottom) == "even" and map.get(top - 1) == "even" and map.get(top) == "odd"
+}
+
+test "a value can be changed in place" {
+  var map = RepeatingMap<Int>()
+  map.insert(Progression(4, 6), 1)
+  if edit map.get(10) is some(value) { value += 1 }
+  if edit map.value_of(Progression(4, 6)) is some(value) { value *= 10 }
+  expect map.get(4) == 20
+}
+
+test "only a whole key can be removed" {
+  var map = RepeatingMap<Int>()
+  map.insert(Progression(4, 6), 1)
+  expect map.remove(Progression(4, 12)) is none and map.size() == 1
+  expect map.remove(Progression(4, 6)) == 1 and map.size() == 0
+}
+
+type Action = insert(Plain) | remove(Small)
+
+test "the map agrees with a table of every number's value" (actions: List<Action>) {
+  var map = RepeatingMap<Int>(), table = Map<Int, Int>()
+  for id, action in actions {
+    match action {
+      :insert(plain) => if plain.numbers().first_where(n => table.has(n)) is some(first) {
+        owner = try map.owner(first)
+        expect map.first_collision(plain.key()) == Collision { number: first, owner }
+        expect map.insert(plain.key(), id) fails Collision { .. }
+      } else {
+        map.insert(plain.key(), id)
+        for n in plain.numbers() { table[n] = id }
+      }
+      :remove(number) => if map.owner(number) is some(key) {
+        expect map.remove(key) == table.get(number)
+        for n in numbers_of(key) { table.swap_remove(n) }
+      }
+    }
+  }
+
+  for n in -30..=horizon { expect map.get(n) == table.get(n) }
+}
