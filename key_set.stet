@@ -8,7 +8,7 @@ part proofs/key_set
 
 import sorted { SortedMap }
 import ./modular
-import ./progression { Progression }
+import ./progression { Progression, are_apart }
 
 must only panic explicitly
 
@@ -33,10 +33,6 @@ Collision is Shown {
 
 pub spec fn KeySet.holds(self, key: Progression) -> Bool {
   any entry in @slots.entries() { entry.value == key }
-}
-
-pub spec fn are_apart(a: Progression, b: Progression) -> Bool {
-  every n: i128 { not (a.covers(n) and b.covers(n)) }
 }
 
 pub fn KeySet.new() -> KeySet {

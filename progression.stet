@@ -30,6 +30,15 @@ Invalid is Shown {
   }
 }
 
+// An answer needs a number that's past the largest Int.
+pub data Overflow { number: i128 }
+
+Overflow is Shown {
+  fn text(self) -> Text { "{@number} is too large for an Int" }
+}
+
+pub fn narrowed(number: i128) -> Int fails Overflow { Int.of(number) else fail Overflow { number } }
+
 // What a progression means. The package's claims are all in terms of this.
 pub spec fn Progression.covers(self, number: Int) -> Bool {
   is_term(@start, @step, number) and is_within(number, @last)
@@ -40,6 +49,20 @@ pub spec fn is_term(start: Int, step: Int, number: Int) -> Bool {
 }
 
 pub spec fn is_within(number: Int, end: Int?) -> Bool { end is none or number <= (end else 0) }
+
+pub spec fn are_apart(a: Progression, b: Progression) -> Bool {
+  every n: i128 { not (a.covers(n) and b.covers(n)) }
+}
+
+pub spec fn are_all_apart(pieces: [Progression]) -> Bool {
+  every j in 0..pieces.size {
+    every i in 0..j { are_apart(pieces[i], pieces[j]) }
+  }
+}
+
+pub spec fn any_covers(pieces: [Progression], number: Int) -> Bool {
+  any piece in pieces { piece.covers(number) }
+}
 
 // The end is included, and needn't be one of the progression's numbers.
 pub fn Progression.new(start: Int, step: Int, end: Int? = none) -> Progression fails Invalid {
@@ -141,6 +164,32 @@ pub fn Progression.first_shared(self, other: Progression) -> i128? {
   proof modular.reduced_hand(base - other.start, @step, other.step, moves)
   proof term_after(@start, @step, base, moves)
   if @ends_before(first) or other.ends_before(first) { none } else { first }
+}
+
+// Returns what's left when one of its numbers is cut out: the part before, if there is one, and
+// then the part after. It fails if that would have to start past the largest Int.
+pub fn Progression.without(self, number: Int) -> List<Progression> fails Overflow {
+  claim fails == (@covers(number) and @last is none and number + @step > Int.max_value())
+  claim if succeeds {
+    are_all_apart(result)
+      and every n: i128 { any_covers(result, n) == (@covers(n) and n != number) }
+  }
+
+  if not @has(number) { return [self] }
+  var pieces = List<Progression>()
+  if number > @start { pieces.push(spanning(@start, @step, number - 1)) }
+
+  next = i128(number) + @step
+  proof term_after(@start, @step, number, 1)
+  proof terms_are_apart(@start, @step, number, @last else number)
+  prove every n: i128 {
+    is_term(next, @step, n) == (is_term(@start, @step, n) and n > number)
+  } by {
+    later_terms(@start, @step, number, n)
+  }
+
+  if not @ends_before(next) { pieces.push(spanning(narrowed(next), @step, @last)) }
+  pieces
 }
 
 Progression is Shown {

@@ -3,13 +3,14 @@
 
 pub module
 
-import ./key_set { KeySet, are_apart }
-import ./progression
+import ./key_set { KeySet }
+import ./progression { any_covers, are_all_apart, are_apart }
 
 must only panic explicitly
 
 pub type Progression = progression.Progression
 pub type Invalid = progression.Invalid
+pub type Overflow = progression.Overflow
 pub type Collision = key_set.Collision
 
 pub type RepeatingMap<V: Owned> { index: KeySet, values: Map<Progression, V> }
@@ -79,6 +80,41 @@ pub fn RepeatingMap.remove(edit self, key: Progression) -> V? {
   @values.swap_remove(key)
 }
 
+// Frees one number. Its key is replaced by the parts before and after it, each with a copy of the
+// value. Returns those, or none if the number was already free.
+pub fn RepeatingMap.cut<V: Owned + Copy>(edit self, number: Int) -> ignorable List<Progression>?
+    fails Overflow {
+  claim fails
+    == ((old self).owner(number) is some(key)
+      and key.last is none
+      and number + key.step > Int.max_value())
+  claim if fails { identical(self, old self) } else { @get(number) is none }
+  claim every n: Int { n == number or identical(@get(n), (old self).get(n)) }
+
+  key = try @owner(number)
+  pieces = key.without(number)
+  @replace(key, pieces)
+  pieces
+}
+
+// Replaces a key with pieces of it, each with a copy of its value.
+fn RepeatingMap.replace<V: Owned + Copy>(edit self, key: Progression, pieces: [Progression]) {
+  proved require @has_key(key), are_all_apart(pieces)
+  proved require every n: i128 {
+    if any_covers(pieces, n) { key.covers(n) }
+  }
+
+  claim @has_replaced(old self, key, pieces)
+
+  value = @remove(key) else panic("the key is in the map")
+  for at, piece in pieces {
+    invariant @has_replaced(old self, key, pieces[..at])
+
+    @index.add(piece)
+    @values[piece] = value
+  }
+}
+
 // The claims above are written in terms of these definitions, which are never compiled.
 
 // Whether a key shares no number with any in the map.
@@ -98,4 +134,22 @@ pub spec fn RepeatingMap.is_first_collision(self, key: Progression, found: Colli
         if @has_key(other) and other.covers(n) and key.covers(n) { found.number <= n }
       }
     }
+}
+
+// Whether this is the map `before`, with one key's value moved to each of the pieces.
+pub spec fn RepeatingMap.has_replaced(
+  self,
+  before: RepeatingMap<V>,
+  key: Progression,
+  pieces: [Progression],
+) -> Bool {
+  every other: Progression {
+    if pieces.has(other) {
+      identical(@value_of(other), before.value_of(key))
+    } else if other == key {
+      not @has_key(other)
+    } else {
+      identical(@value_of(other), before.value_of(other))
+    }
+  }
 }

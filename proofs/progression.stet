@@ -27,3 +27,19 @@ proof fn last_term(start: Int, step: Int, limit: Int) {
   mul_nonnegative((limit - start) / step, step)
   modular.remainder_is(limit - (limit - start) % step - start, step, (limit - start) / step, 0)
 }
+
+// The terms after one are those of the progression that starts a step later.
+proof fn later_terms(start: Int, step: Int, term: Int, n: Int) {
+  require is_term(start, step, term)
+  claim is_term(term + step, step, n) == (is_term(start, step, n) and n > term)
+
+  term_after(start, step, term, 1)
+  if is_term(term + step, step, n) {
+    term_after(start, step, term + step, (n - term - step) / step)
+  }
+
+  if is_term(start, step, n) {
+    terms_are_apart(start, step, term, n)
+    terms_are_apart(start, step, term + step, n)
+  }
+}

@@ -1,4 +1,4 @@
-import repeating { Collision, Progression, RepeatingMap }
+import repeating { Collision, Overflow, Progression, RepeatingMap }
 import ./model { Plain, Small, horizon, numbers_of }
 
 const top = Int.max_value()
@@ -53,7 +53,27 @@ test "only a whole key can be removed" {
   expect map.remove(Progression(4, 6)) == 1 and map.size() == 0
 }
 
-type Action = insert(Plain) | remove(Small)
+test "a cut frees one number, which another key can then take" {
+  var map = RepeatingMap<Text>()
+  map.insert(Progression(4, 6), "backup")
+  expect map.cut(16) == [Progression(4, 6, end: 10), Progression(22, 6)]
+  expect map.cut(16) is none
+  map.insert(Progression.single(16), "repair")
+  expect map.get(10) == "backup" and map.get(16) == "repair" and map.get(22) == "backup"
+  expect map.cut(16) == [] and map.size() == 2
+}
+
+test "a cut whose rest would start past the largest Int is refused" {
+  var map = RepeatingMap<Int>()
+  map.insert(Progression(top - 10, 6), 1)
+  expect map.cut(top - 4) fails Overflow { number: 0x8000_0000_0000_0001 }
+  expect map.keys() == [Progression(top - 10, 6)]
+
+  map.insert(Progression(top - 6, 6, end: top), 2)
+  expect map.cut(top) == [Progression.single(top - 6)]
+}
+
+type Action = insert(Plain) | remove(Small) | cut(Small)
 
 test "the map agrees with a table of every number's value" (actions: List<Action>) {
   var map = RepeatingMap<Int>(), table = Map<Int, Int>()
@@ -71,6 +91,7 @@ test "the map agrees with a table of every number's value" (actions: List<Action
         expect map.remove(key) == table.get(number)
         for n in numbers_of(key) { table.swap_remove(n) }
       }
+      :cut(number) => expect (map.cut(number) is none) == (table.swap_remove(number) is none)
     }
   }
 

@@ -39,3 +39,8 @@ test "a collision past the largest Int is named exactly" {
   first = Progression(0, top).first_shared(Progression(-1, top - 1))
   expect first == i128(top) * (top - 2)
 }
+
+test "a cut leaves every other number, in order" (plain: Plain, number: Small) {
+  expect plain.key().without(number).flat_map(numbers_of)
+    == plain.numbers().filter(n => n != number)
+}
