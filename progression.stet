@@ -19,13 +19,14 @@ pub type Progression { pub readonly start: Int, pub readonly step: Int, pub read
 
 Progression is Equal
 
-pub type Invalid = step_not_positive | ends_before_start
+pub type Invalid = step_not_positive | ends_before_start | parts_not_positive
 
 Invalid is Shown {
   fn text(self) -> Text {
     match self {
       :step_not_positive => "a step has to be at least 1"
       :ends_before_start => "a progression can't end before it starts"
+      :parts_not_positive => "a progression has to be divided into at least 1 part"
     }
   }
 }
@@ -62,6 +63,11 @@ pub spec fn are_all_apart(pieces: [Progression]) -> Bool {
 
 pub spec fn any_covers(pieces: [Progression], number: Int) -> Bool {
   any piece in pieces { piece.covers(number) }
+}
+
+// Whether a number goes to this part, when a progression's numbers are dealt to the parts in turn.
+pub spec fn Progression.deals(self, number: Int, part: Int, parts: Int) -> Bool {
+  parts >= 1 and @covers(number) and (number - @start) / @step % parts == part
 }
 
 // The end is included, and needn't be one of the progression's numbers.
@@ -190,6 +196,78 @@ pub fn Progression.without(self, number: Int) -> List<Progression> fails Overflo
 
   if not @ends_before(next) { pieces.push(spanning(narrowed(next), @step, @last)) }
   pieces
+}
+
+// Deals its numbers out in turn to interleaved parts, whose step is `parts` times its own. If it
+// has fewer numbers than that, each gets a part to itself. It fails if a part's start or step
+// wouldn't fit in an Int.
+pub fn Progression.divide(self, parts: Int) -> List<Progression> fails Invalid | Overflow {
+  spec wide_step = @step * parts
+  spec last_start = @start + @step * (parts - 1)
+  claim fails
+    == (parts < 1
+      or (wide_step > Int.max_value() and is_within(@start + wide_step, @last))
+      or (last_start > Int.max_value() and @last is none))
+  claim if succeeds {
+    result.size <= parts and every part, piece in result { @is_part(piece, part, parts) }
+  }
+
+  claim if succeeds {
+    are_all_apart(result) and every n: i128 { any_covers(result, n) == @covers(n) }
+  }
+
+  if parts < 1 { fail Invalid.parts_not_positive }
+
+  // Checking this first saves building a huge list only to fail at its end.
+  proof product_grows(@step, parts - 1, Int.max_value(), Int.max_value())
+  if @last is none { _ = narrowed(@start + i128(@step) * (parts - 1)) }
+
+  var pieces = List<Progression>()
+  while pieces.size < parts {
+    invariant pieces.size <= parts and every part, piece in pieces { @is_part(piece, part, parts) }
+    invariant pieces.size == 0
+      or wide_step <= Int.max_value()
+      or not is_within(@start + wide_step, @last)
+
+    proof mul_monotonic(pieces.size, parts - 1, @step)
+    proof mul_nonnegative(@step, pieces.size)
+    if @ends_before(@start + i128(@step) * pieces.size) { break }
+    pieces.push(@part(pieces.size, parts))
+  }
+
+  proof parts_cover_all(self, pieces, parts)
+  pieces
+}
+
+pub spec fn Progression.is_part(self, piece: Progression, part: Int, parts: Int) -> Bool {
+  every n: i128 { piece.covers(n) == @deals(n, part, parts) }
+}
+
+fn Progression.part(self, part: Int, parts: Int) -> Progression fails Overflow {
+  proved require 0 <= part < parts, is_within(@start + @step * part, @last)
+  proved require @start + @step * part <= Int.max_value()
+  claim fails
+    == (@step * parts > Int.max_value() and is_within(@start + @step * part + @step * parts, @last))
+  claim if succeeds { @is_part(result, part, parts) }
+
+  proof mul_nonnegative(@step, part)
+  proof product_grows(@step, parts, Int.max_value(), Int.max_value())
+  proof mul_monotonic(1, parts, @step)
+  start = Int(@start + i128(@step) * part)
+  step = i128(@step) * parts
+  prove every n: i128 {
+    @deals(n, part, parts) == (is_term(start, step, n) and is_within(n, @last))
+  } by {
+    dealt_terms(@start, @step, part, parts, n)
+  }
+
+  prove every n: i128 {
+    if is_term(start, step, n) { n == start or n >= start + step }
+  }
+
+  // A part with one number has no use for the step, so it doesn't matter if that would overflow.
+  if @ends_before(start + step) { return Progression.single(start) }
+  spanning(start, narrowed(step), @last)
 }
 
 Progression is Shown {

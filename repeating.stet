@@ -97,6 +97,26 @@ pub fn RepeatingMap.cut<V: Owned + Copy>(edit self, number: Int) -> ignorable Li
   pieces
 }
 
+// Replaces a key with interleaved parts, as `Progression.divide` makes them, each with a copy of
+// the value. Returns those, or none if the key isn't in the map.
+pub fn RepeatingMap.divide<V: Owned + Copy>(
+  edit self,
+  key: Progression,
+  parts: Int,
+) -> ignorable List<Progression>? fails Invalid | Overflow {
+  claim if fails or not (old self).has_key(key) { identical(self, old self) }
+  claim if (old self).has_key(key) and key.divide(parts) returns pieces {
+    succeeds and result == pieces and @has_replaced(old self, key, pieces)
+  }
+
+  claim every n: Int { identical(@get(n), (old self).get(n)) }
+
+  if not @has_key(key) { return none }
+  pieces = key.divide(parts)
+  @replace(key, pieces)
+  pieces
+}
+
 // Replaces a key with pieces of it, each with a copy of its value.
 fn RepeatingMap.replace<V: Owned + Copy>(edit self, key: Progression, pieces: [Progression]) {
   proved require @has_key(key), are_all_apart(pieces)

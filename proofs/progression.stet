@@ -43,3 +43,41 @@ proof fn later_terms(start: Int, step: Int, term: Int, n: Int) {
     terms_are_apart(start, step, term + step, n)
   }
 }
+
+// The terms that are dealt to one part are a progression of their own.
+proof fn dealt_terms(start: Int, step: Int, part: Int, parts: Int, n: Int) {
+  require step >= 1, 0 <= part < parts
+  claim is_term(start + step * part, step * parts, n)
+    == (is_term(start, step, n) and (n - start) / step % parts == part)
+
+  mul_nonnegative(step, part)
+  mul_monotonic(1, parts, step)
+  if is_term(start + step * part, step * parts, n) {
+    spec rounds = (n - start - step * part) / (step * parts)
+    modular.remainder_is(n - start, step, rounds * parts + part, 0)
+    modular.remainder_is((n - start) / step, parts, rounds, part)
+  }
+
+  if is_term(start, step, n) and (n - start) / step % parts == part {
+    spec rounds = (n - start) / step / parts
+    multiply_both_sides((n - start) / step, rounds * parts + part, step)
+    mul_nonnegative(rounds, step * parts)
+    modular.remainder_is(n - start - step * part, step * parts, rounds, 0)
+  }
+}
+
+// Each number is dealt to exactly one part, and a part that's missing would have had none.
+proof fn parts_cover_all(whole: Progression, pieces: [Progression], parts: Int) {
+  require parts >= 1, every part, piece in pieces { whole.is_part(piece, part, parts) }
+  require pieces.size == parts or not is_within(whole.start + whole.step * pieces.size, whole.last)
+  claim are_all_apart(pieces) and every n: i128 { any_covers(pieces, n) == whole.covers(n) }
+
+  prove every n: i128 {
+    if whole.covers(n) { any_covers(pieces, n) }
+  } by {
+    spec part = (n - whole.start) / whole.step % parts
+    dealt_terms(whole.start, whole.step, part, parts, n)
+    if part >= pieces.size { mul_monotonic(pieces.size, part, whole.step) }
+    prove part < pieces.size and pieces[part].covers(n)
+  }
+}

@@ -1,5 +1,5 @@
-import repeating { Collision, Overflow, Progression, RepeatingMap }
-import ./model { Plain, Small, horizon, numbers_of }
+import repeating { Collision, Invalid, Overflow, Progression, RepeatingMap }
+import ./model { Plain, Small, SmallStep, horizon, numbers_of }
 
 const top = Int.max_value()
 const bottom = Int.min_value()
@@ -73,7 +73,25 @@ test "a cut whose rest would start past the largest Int is refused" {
   expect map.cut(top) == [Progression.single(top - 6)]
 }
 
-type Action = insert(Plain) | remove(Small) | cut(Small)
+test "the parts of a divided key can go their own ways" {
+  var map = RepeatingMap<Text>()
+  map.insert(Progression(4, 6), "Ada")
+  expect map.divide(Progression(4, 6), 2) == [Progression(4, 12), Progression(10, 12)]
+  expect map.divide(Progression(4, 6), 2) is none
+  if edit map.get(10) is some(name) { name = "Bo" }
+  expect map.get(16) == "Ada" and map.get(22) == "Bo"
+}
+
+test "a refused division changes nothing" {
+  var map = RepeatingMap<Int>()
+  key = Progression(0, top / 2)
+  map.insert(key, 1)
+  expect map.divide(key, 3) fails Overflow { .. }
+  expect map.divide(key, 0) fails Invalid.parts_not_positive
+  expect map.keys() == [key]
+}
+
+type Action = insert(Plain) | remove(Small) | cut(Small) | divide(Small, SmallStep)
 
 test "the map agrees with a table of every number's value" (actions: List<Action>) {
   var map = RepeatingMap<Int>(), table = Map<Int, Int>()
@@ -92,6 +110,7 @@ test "the map agrees with a table of every number's value" (actions: List<Action
         for n in numbers_of(key) { table.swap_remove(n) }
       }
       :cut(number) => expect (map.cut(number) is none) == (table.swap_remove(number) is none)
+      :divide(number, parts) => if map.owner(number) is some(key) { map.divide(key, parts) }
     }
   }
 

@@ -1,5 +1,5 @@
-import repeating { Progression }
-import ./model { Plain, Small, numbers_of }
+import repeating { Overflow, Progression }
+import ./model { Plain, Small, SmallStep, numbers_of }
 
 const top = Int.max_value()
 const bottom = Int.min_value()
@@ -43,4 +43,24 @@ test "a collision past the largest Int is named exactly" {
 test "a cut leaves every other number, in order" (plain: Plain, number: Small) {
   expect plain.key().without(number).flat_map(numbers_of)
     == plain.numbers().filter(n => n != number)
+}
+
+test "a division deals the numbers out in turn" (plain: Plain, parts: SmallStep) {
+  var hands = List<List<Int>>()
+  for at, number in plain.numbers() {
+    if at < parts { hands.push([]) }
+    hands[at % parts].push(number)
+  }
+
+  expect plain.key().divide(parts).map(numbers_of) == hands
+}
+
+test "a division overflows only if a part needs a start or a step that's too large" {
+  expect Progression(top - 1, 1).divide(2) == [Progression(top - 1, 2), Progression(top, 2)]
+  expect Progression(top - 1, 1).divide(3) fails Overflow { number: 0x8000_0000_0000_0000 }
+  expect Progression(2, 1).divide(top) fails Overflow { number: 0x8000_0000_0000_0000 }
+
+  wide = Progression(bottom, top, end: top)
+  expect wide.divide(2) fails Overflow { number: 0xffff_ffff_ffff_fffe }
+  expect wide.divide(each(3, top)) == [bottom, -1, top - 1].map(n => Progression.single(n))
 }
