@@ -4,7 +4,8 @@
 pub module
 
 import ./key_set { KeySet }
-import ./progression { any_covers, are_all_apart, are_apart }
+import ./merge { Merge }
+import ./progression { any_covers, are_all_apart, are_apart, is_within }
 
 must only panic explicitly
 
@@ -132,6 +133,51 @@ fn RepeatingMap.replace<V: Owned + Copy>(edit self, key: Progression, pieces: [P
 
     @index.add(piece)
     @values[piece] = value
+  }
+}
+
+// One occupied number, with the key that owns it and that key's value.
+pub data Occurrence<V> { number: Int, key: Progression, value: read V }
+
+pub type Walk<V: Owned> { map: read RepeatingMap<V>, numbers: Merge }
+
+// Walks the occupied numbers from `start` to `end` inclusive, in ascending order. If there's no
+// end and a key goes on past the largest Int, the walk fails with Overflow when it gets there.
+pub fn RepeatingMap.walk(self, start: Int = Int.min_value(), end: Int? = none) -> Walk<V> {
+  claim every n: Int {
+    result.numbers.visits_left(n)
+      == if @owner(n) is not none and start <= n and is_within(n, end) { 1 } else { 0 }
+  }
+
+  var numbers = Merge(end)
+  for key, _ in @values {
+    invariant numbers.ends_at(end)
+    invariant every n: Int {
+      numbers.visits_left(n)
+        == if @owner(n) is some(owner)
+            and not _rest.has(owner)
+            and start <= n
+            and is_within(n, end) {
+              1
+            } else {
+              0
+            }
+    }
+
+    numbers.add(key, start)
+  }
+
+  Walk { map: self, numbers }
+}
+
+pub Walk<V> is Iterator {
+  fn next(edit self) -> Occurrence<V>? fails Overflow {
+    (number, key) = try @numbers.next()
+    Occurrence {
+      number,
+      key,
+      value: @map.value_of(key) else panic("the map is borrowed, so it still has the key"),
+    }
   }
 }
 

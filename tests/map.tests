@@ -115,4 +115,6 @@ test "the map agrees with a table of every number's value" (actions: List<Action
   }
 
   for n in -30..=horizon { expect map.get(n) == table.get(n) }
+  expect map.walk(end: horizon).map(slot => (slot.number, copy slot.value))
+    == table.map((n, id) => (n, id)).sorted()
 }

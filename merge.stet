@@ -1,0 +1,81 @@
+// Merges progressions into one ascending stream of numbers.
+
+import ./progression { Overflow, Progression, is_within }
+
+must only panic explicitly
+
+// The heap has each key's next number, which for an endless key may be past the largest Int.
+pub type Merge { pending: Heap<Pending>, end: Int? }
+  claim is_heap(@pending.items(), is_sooner)
+  claim every item in @pending.items() { item.key.covers(item.number) }
+
+data Pending { number: i128, key: Progression }
+
+fn is_sooner(a: Pending, b: Pending) -> Bool { a.number < b.number }
+
+spec fn Pending.has_left(self, n: Int) -> Bool { @key.covers(n) and n >= @number }
+
+// How many more times the stream will give a number.
+pub spec fn Merge.visits_left(self, n: Int) -> Int {
+  if is_within(n, @end) { @pending.items().count(item => item.has_left(n)) } else { 0 }
+}
+
+// An empty stream, which will leave out any number that's past `end`.
+pub fn Merge.new(end: Int?) -> Merge {
+  claim result.ends_at(end) and every n: i128 { result.visits_left(n) == 0 }
+
+  Merge { pending: Heap(), end }
+}
+
+pub spec fn Merge.ends_at(self, end: Int?) -> Bool { @end == end }
+
+// Adds a key's numbers from `low` on.
+pub fn Merge.add(edit self, key: Progression, low: Int) {
+  claim @end == old @end
+  claim every n: i128 {
+    @visits_left(n)
+      == (old self).visits_left(n)
+        + if key.covers(n) and low <= n and is_within(n, @end) { 1 } else { 0 }
+  }
+
+  if key.first_from(low) is some(number) { @pending.push(Pending { number, key }, is_sooner) }
+}
+
+// Returns the least number that's left, with its key. It fails if that's past the largest Int.
+pub fn Merge.next(edit self) -> (Int, Progression)? fails Overflow {
+  claim if fails {
+    identical(self, old self) and every n: Int { @visits_left(n) == 0 }
+  }
+
+  claim if fails overflow { @visits_left(overflow.number) > 0 }
+  claim if succeeds and result is none {
+    every n: i128 { (old self).visits_left(n) == 0 }
+  }
+
+  claim if succeeds and result is some((number, key)) {
+    key.covers(number) and every n: i128 {
+      (n >= number or (old self).visits_left(n) == 0)
+        and @visits_left(n) == (old self).visits_left(n) - if n == number { 1 } else { 0 }
+    }
+  }
+
+  soonest = copy try @pending.peek()
+  if @end is some(end) and soonest.number > end { return none }
+  number = progression.narrowed(soonest.number)
+  key = soonest.key
+  following = i128(number) + key.step
+  proof progression.term_after(key.start, key.step, number, 1)
+  prove every n: i128 {
+    if key.covers(n) and n > number { n >= following }
+  } by {
+    progression.terms_are_apart(key.start, key.step, number, n)
+  }
+
+  if key.ends_before(following) {
+    @pending.pop(is_sooner)
+  } else {
+    @pending.replace_first(Pending { number: following, key }, is_sooner)
+  }
+
+  (number, key)
+}
