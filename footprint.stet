@@ -1,0 +1,85 @@
+// The offsets that one key blocks in a window of starts.
+//
+// A window is `size` starts in a row from `base`, where `size` is the step that we want to fit. The
+// start `base + offset` is blocked if a key has a number, at or after `base`, that's a multiple of
+// `size` further on. So a key's footprint is its numbers wrapped round a dial with `size` marks.
+
+import ./modular
+import ./progression { Progression }
+
+must only panic explicitly
+
+type Positive = Int where it >= 1
+
+// The key's numbers land `spacing` apart, on `cycle` offsets in all before they repeat. They start
+// at `first` and block `count` of those, which is all of them if the key lasts long enough.
+pub type Footprint {
+  pub readonly first: Int,
+  pub readonly spacing: Positive,
+  // If an offset is blocked, then the one that's this much further on usually is too.
+  pub readonly period: Positive,
+  cycle: Positive,
+  count: Positive,
+  // How many of the key's steps it takes to land one `spacing` further on.
+  steps_per_spacing: Int,
+} where 0 <= first, count <= cycle, 0 <= steps_per_spacing < cycle
+
+// Returns none if the key has no number from `base` to `end`.
+pub fn Footprint.of(key: Progression, base: i128, end: Int?, size: Positive) -> Footprint? {
+  require Int.min_value() <= base <= i128(Int.max_value()) + 1
+
+  next = max(key.start, base + (key.start - base).floor_mod(key.step))
+  var numbers_left = i128(size)
+  if reach(key, end) is some(last) {
+    if last < next { return none }
+    numbers_left = (last - next) / key.step + 1
+  }
+
+  shift = if numbers_left == 1 { 0 } else { key.step % size }
+  spacing = size.gcd(shift)
+  cycle = size / spacing
+  inverse = modular.first_landing(cycle - 1, shift / spacing % cycle, cycle, 0)
+  Footprint {
+    first: Int((next - base) % size),
+    spacing,
+    period: if numbers_left >= cycle or shift == 0 { spacing } else { min(shift, size - shift) },
+    cycle,
+    count: Int(min(numbers_left, cycle)),
+    steps_per_spacing: inverse else panic("dividing by their gcd leaves two numbers coprime"),
+  }
+}
+
+// The number past which a key no longer matters to a new one with this end.
+pub fn reach(key: Progression, end: Int?) -> Int? {
+  last = key.last else return end
+  min(last, end else last)
+}
+
+// Whether it blocks every offset that's a multiple of `spacing` from its first.
+pub fn Footprint.is_full(self) -> Bool { @count == @cycle }
+
+pub fn Footprint.blocks(self, offset: Int) -> Bool {
+  require offset >= 0
+
+  (offset - @first) % @spacing == 0 and @steps_for(offset - @first) < @count
+}
+
+// Returns how many strides it takes to get from a blocked offset to one that this key doesn't
+// block, or none if it blocks them all.
+pub fn Footprint.strides_to_clear(self, offset: Int, stride: Positive) -> Int? {
+  require offset >= 0
+
+  if stride % @spacing != 0 { return 1 }
+  if @is_full() { return none }
+
+  // In the order that the key would reach them, the offsets that it spares are one arc of a dial.
+  position = (@steps_for(offset - @first) - @count).floor_mod(@cycle)
+  modular.first_landing(position, @steps_for(stride), @cycle, @cycle - @count - 1)
+}
+
+// How many of the key's steps it takes to land `distance` further on, for a multiple of `spacing`.
+fn Footprint.steps_for(self, distance: Int) -> Int {
+  claim 0 <= result < @cycle
+
+  Int(i128((distance / @spacing).floor_mod(@cycle)) * @steps_per_spacing % @cycle)
+}

@@ -1,0 +1,26 @@
+import ./tests/model { Plain, Small, SmallStep }
+
+type Width = Int where 1 <= it <= 24
+
+test "a footprint is the key's numbers wrapped round the window" (
+  plain: Plain,
+  base: Small,
+  end: Small?,
+  size: Width,
+  stride: SmallStep,
+) {
+  numbers = plain.numbers().filter(n => base <= n <= (end else n))
+  blocked = Set.of(numbers.map(n => (n - base) % size))
+  footprint = Footprint.of(plain.key(), base, end, size) else {
+    expect numbers.is_empty()
+    return
+  }
+
+  for offset in 0..size {
+    expect footprint.blocks(offset) == blocked.has(offset)
+    if not blocked.has(offset) { continue }
+    offsets = List.filled_by(size, strides => (offset + strides * stride) % size)
+    expect footprint.strides_to_clear(offset, stride)
+      == offsets.find_where(at => not blocked.has(at))
+  }
+}
