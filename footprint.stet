@@ -9,7 +9,7 @@ import ./progression { Progression }
 
 must only panic explicitly
 
-type Positive = Int where it >= 1
+pub type Positive = Int where it >= 1
 
 // The key's numbers land `spacing` apart, on `cycle` offsets in all before they repeat. They start
 // at `first` and block `count` of those, which is all of them if the key lasts long enough.

@@ -3,9 +3,11 @@
 
 pub module
 
+import ./footprint { Positive }
 import ./key_set { KeySet }
 import ./merge { Merge }
 import ./progression { any_covers, are_all_apart, are_apart, is_within }
+import ./search
 
 must only panic explicitly
 
@@ -134,6 +136,16 @@ fn RepeatingMap.replace<V: Owned + Copy>(edit self, key: Progression, pieces: [P
     @index.add(piece)
     @values[piece] = value
   }
+}
+
+// Returns the earliest start, from `not_before` on, at which `Progression(start, step, end)` could
+// be inserted, or none if there's no such start. It fails if the earliest is past the largest Int.
+pub fn RepeatingMap.earliest_start(self, step: Int, not_before: Int = 0, end: Int? = none) -> Int?
+    fails Invalid | Overflow {
+  stride = Positive.of(step) else fail Invalid.step_not_positive
+  start = try search.first_fit(@values.keys(), stride, not_before, end)
+  if end is some(limit) and start > limit { return none }
+  progression.narrowed(start)
 }
 
 // One occupied number, with the key that owns it and that key's value.

@@ -1,0 +1,114 @@
+import random
+import repeating { Invalid, Overflow, Progression, RepeatingMap }
+import ./model { Plain, Small, counted }
+
+const top = Int.max_value()
+const bottom = Int.min_value()
+const huge = 1_000_000_000_000_000_000
+
+// Leaves out any key that collides with an earlier one.
+fn map_of(keys: [Progression]) -> RepeatingMap<Int> {
+  var map = RepeatingMap<Int>()
+  for key in keys {
+    if map.first_collision(key) is none { map.insert(key, 0) }
+  }
+
+  map
+}
+
+test "the earliest start depends on the step, and on when keys end" {
+  map = map_of([Progression(0, 6), Progression(1, 6, end: 100)])
+  expect map.earliest_start(6) == 2 and map.earliest_start(6, not_before: 6) == 8
+  expect map.earliest_start(2) == 99
+  expect map.earliest_start(5) is none
+  expect map.earliest_start(5, end: 14) == 4
+  expect map.earliest_start(6, not_before: 6, end: 7) is none
+  expect map.earliest_start(6, not_before: 9, end: 8) is none
+  expect map.earliest_start(each(0, -1)) fails Invalid.step_not_positive
+}
+
+type NewStep = Int where 1 <= it <= 24
+
+test "the earliest start is the first that counting finds free" (
+  plains: List<Plain>,
+  step: NewStep,
+  low: Small,
+  end: Small?,
+) {
+  map = map_of(plains.map(plain => plain.key()))
+  taken =
+    Set.of(plains.filter(plain => map.has_key(plain.key())).flat_map(plain => plain.numbers()))
+
+  // Every key that ends has ended a whole step before 120.
+  first = counted(low, 1, end else 120)
+    .first_where(start => { not counted(start, step, end).any(n => taken.has(n)) })
+
+  expect map.earliest_start(step, low, end) == first
+}
+
+// Generated maps are too sparse to make the search skip and divide much, so these are crowded.
+test "in crowded maps, the earliest start is the first that insertion accepts" {
+  var rng = random.new(1)
+  for _ in 0..400 {
+    unit = 1 + rng.below(12)
+    map = map_of(List.filled_by(60, _ => {
+      start = rng.below(300)
+      end = if rng.below(8) == 0 { none } else { some(start + rng.below(1500)) }
+      Progression(start, unit * (1 + rng.below(12)), end)
+    }))
+
+    step = (1 + rng.below(unit)) * (1 + rng.below(16))
+    end = if rng.below(4) == 0 { some(rng.below(2000)) } else { none }
+    first = List
+      .filled_by((end else 2000) + 1, start => start)
+      .first_where(start => { map.first_collision(Progression(start, step, end)) is none })
+
+    expect map.earliest_start(step, 0, end) == first
+  }
+}
+
+test "a start past the largest Int is reported, unless the new key would have ended" {
+  map = map_of([Progression(bottom, 1, end: top)])
+  expect map.earliest_start(each(1, 7, top), bottom) fails Overflow {
+    number: 0x8000_0000_0000_0000,
+  }
+
+  expect map.earliest_start(7, end: top) is none
+  expect map_of([Progression(bottom, 1, end: top - 1)]).earliest_start(top, bottom) == top
+}
+
+// None of the tests below would finish if the search tried each start.
+
+test "keys that take everything between them leave no start" {
+  expect map_of([Progression(0, 2), Progression(1, 2)]).earliest_start(huge) is none
+}
+
+test "one free start in 2^60 is found" {
+  end = each(none, some(top))
+  map = map_of(List.filled_by(60, level => Progression((1 << level) - 1, 2 << level, end)))
+  expect map.earliest_start(1 << 60) == (1 << 60) - 1
+}
+
+test "a long stretch is skipped, whole or divided" {
+  map = map_of(Progression(0, 1, end: huge).divide(each(1, 2, 7)))
+  expect map.earliest_start(each(1, 1_000_003, huge - 1, 3 * huge + 1)) == huge + 1
+}
+
+test "a sparse key doesn't hide a long stretch" {
+  map = map_of([Progression(0, 1_000_000_000), Progression(1, 1, end: 999_999_999)])
+  expect map.earliest_start(huge) == 1_000_000_001
+}
+
+test "single numbers far in the future hold a start back" {
+  expect map_of([Progression.single(huge), Progression.single(huge + 1)]).earliest_start(2)
+    == huge + 2
+}
+
+test "a long key is outlasted by a step that shares no factor with it" {
+  (a, b) = (1_000_000_007, 1_618_033_989)
+
+  // By Sylvester's theorem, this is the largest number that's no sum of multiples of a and b.
+  largest_gap = a * b - a - b
+  expect map_of([Progression(0, a, end: 5 * huge / a * a)]).earliest_start(b)
+    == 5 * huge / a * a - largest_gap
+}
