@@ -18,8 +18,8 @@ pub type Footprint {
   pub readonly spacing: Positive,
   // If an offset is blocked, then the one that's this much further on usually is too.
   pub readonly period: Positive,
+  pub readonly count: Positive,
   cycle: Positive,
-  count: Positive,
   // How many of the key's steps it takes to land one `spacing` further on.
   steps_per_spacing: Int,
 } where 0 <= first, count <= cycle, 0 <= steps_per_spacing < cycle
@@ -39,14 +39,37 @@ pub fn Footprint.of(key: Progression, base: i128, end: Int?, size: Positive) -> 
   spacing = size.gcd(shift)
   cycle = size / spacing
   inverse = modular.first_landing(cycle - 1, shift / spacing % cycle, cycle, 0)
+  count = Int(min(numbers_left, cycle))
   Footprint {
     first: Int((next - base) % size),
     spacing,
-    period: if numbers_left >= cycle or shift == 0 { spacing } else { min(shift, size - shift) },
+    period: if count == cycle { spacing } else { near_return(size, shift, spacing, count) },
     cycle,
-    count: Int(min(numbers_left, cycle)),
+    count,
     steps_per_spacing: inverse else panic("dividing by their gcd leaves two numbers coprime"),
   }
+}
+
+// Returns a short distance at which the key lands again after only a few of its steps, forward or
+// back. Euclid's remainders are the candidates: each is shorter than the last, but takes more
+// steps.
+fn near_return(size: Positive, shift: Int, spacing: Positive, count: Int) -> Positive {
+  var best = size, least_work = i128.max_value()
+  var longer: Int = size, distance = shift, fewer_steps = 0, steps = 1
+  while distance > 0 and steps < count {
+    invariant 0 <= fewer_steps and 0 <= steps and 0 <= longer
+    decreases distance
+
+    // A search would follow `distance` runs, which cross the footprint this often between them.
+    work = distance + i128(spacing) * steps
+    if work < least_work { (best, least_work) = (distance, work) }
+    more_steps =
+      Int.of(fewer_steps + i128(longer / distance) * steps) else panic("a cycle's steps fit")
+    (fewer_steps, steps) = (steps, more_steps)
+    (longer, distance) = (distance, longer % distance)
+  }
+
+  best
 }
 
 // The number past which a key no longer matters to a new one with this end.

@@ -9,13 +9,21 @@ import ./footprint { Footprint, Positive }
 
 must only panic explicitly
 
-// The footprints are filed by their spacing, and then by their remainder.
-pub type Window { size: Positive, footprints: Map<Positive, Map<Int, List<Footprint>>> }
+pub type Window {
+  size: Positive,
+  // Filed by their spacing, and then by their remainder.
+  footprints: Map<Positive, Map<Int, List<Footprint>>>,
+  // Roughly how many offsets are blocked by the footprints that have each period.
+  coverage: Map<Positive, Int>,
+}
+
+type Offset = Int where it >= 0
+type Outcome = free(Offset) | all_blocked | blocked_before(Offset)
 
 // The offsets from `next` on, `stride` apart. `tries` counts the blocked ones that it has met.
-data Run { next: Int, stride: Positive, tries: Int = 0 } where 0 <= tries <= next
+data Run { next: Offset, stride: Positive, tries: Int = 0 } where 0 <= tries <= next
 
-pub fn Window.new(size: Positive) -> Window { Window { size, footprints: Map() } }
+pub fn Window.new(size: Positive) -> Window { Window { size, footprints: Map(), coverage: Map() } }
 
 pub fn Window.add(edit self, added: Footprint) {
   edit alike =
@@ -25,35 +33,69 @@ pub fn Window.add(edit self, added: Footprint) {
   if alike.first() is some(first) and first.is_full() { return }
   if added.is_full() { alike.clear() }
   alike.push(added)
+  edit coverage = @coverage.get_or_insert(added.period, 0)
+  coverage = coverage.saturating_add(added.count)
 }
 
+// Dividing a run to suit a minor key can spoil it for the keys that really cover the window. So a
+// search that takes long starts afresh from where it has got to, with runs that suit those.
 pub fn Window.first_free(self) -> Int? {
+  var low: Offset = 0, budget = 8
+  loop {
+    match @search(low, @main_period(budget / 4), budget) {
+      :free(offset) => return offset
+      :all_blocked => return none
+      :blocked_before(offset) => low = offset
+    }
+
+    budget = budget.saturating_mul(2)
+  }
+}
+
+// Of the periods up to `most`, returns the one whose footprints block the most offsets.
+fn Window.main_period(self, most: Int) -> Positive {
+  var best: Positive = 1, best_coverage = 0
+  for period, coverage in @coverage {
+    if period <= most and coverage > best_coverage { (best, best_coverage) = (period, coverage) }
+  }
+
+  best
+}
+
+// Tries up to `budget` offsets from `low` on, starting with `stride` interleaved runs.
+fn Window.search(self, low: Offset, stride: Positive, budget: Int) -> Outcome {
   // Every free offset is in one of the runs, so the first free one to come up is the least.
   var runs = Heap<Run>()
-  runs.push(Run { next: 0, stride: 1 }, is_sooner)
-  while runs.pop(is_sooner) is some(run) {
+  @divide(edit runs, Run { next: low, stride: 1 }, stride)
+  for _ in 0..budget {
+    run = runs.pop(is_sooner) else break
     blockers = @blockers(run.next)
-    if blockers.is_empty() { return run.next }
+    if blockers.is_empty() { return :free(run.next) }
 
     next = @skip(run, blockers) else continue
+    rest = Run { ..run, next, tries: run.tries + 1 }
     if @parts_for(run, blockers) is some(parts) {
-      for part in 0..parts {
-        first = @advance(next, part, run.stride) else break
-        runs.push(Run { next: first, stride: run.stride * parts }, is_sooner)
-      }
+      @divide(edit runs, rest, parts)
     } else {
-      runs.push(Run { ..run, next, tries: run.tries + 1 }, is_sooner)
+      runs.push(rest, is_sooner)
     }
   }
 
-  none
+  if runs.peek() is some(run) { :blocked_before(run.next) } else { :all_blocked }
+}
+
+fn Window.divide(self, edit runs: Heap<Run>, run: Run, parts: Positive) {
+  require i128(run.stride) * parts <= Int.max_value()
+
+  for part in 0..parts {
+    next = @advance(run.next, part, run.stride) else break
+    runs.push(Run { next, stride: run.stride * parts }, is_sooner)
+  }
 }
 
 fn is_sooner(a: Run, b: Run) -> Bool { a.next < b.next }
 
-fn Window.blockers(self, offset: Int) -> List<Footprint> {
-  require offset >= 0
-
+fn Window.blockers(self, offset: Offset) -> List<Footprint> {
   var blockers = List<Footprint>()
   for spacing, by_remainder in @footprints {
     alike = by_remainder.get(offset % spacing) else continue
@@ -90,8 +132,8 @@ fn Window.parts_for(self, run: Run, blockers: [Footprint]) -> Positive? {
 }
 
 // Returns the offset that's some strides further on, or none if that's outside the window.
-fn Window.advance(self, offset: Int, strides: Int, stride: Positive) -> Int? {
-  require offset >= 0, strides >= 0
+fn Window.advance(self, offset: Offset, strides: Int, stride: Positive) -> Int? {
+  require strides >= 0
   claim if result is some(next) { next >= offset + strides }
 
   next = offset + i128(strides) * stride

@@ -77,6 +77,32 @@ test "a start past the largest Int is reported, unless the new key would have en
   expect map_of([Progression(bottom, 1, end: top - 1)]).earliest_start(top, bottom) == top
 }
 
+fn positive(n: Int) -> Int {
+  max(if n < 0 { -(n + 1) } else { n }, 1)
+}
+
+test "for numbers of any size, the start fits and the one before it doesn't" (
+  a: Int,
+  b: Int,
+  is_endless: Bool,
+  key_step: Int,
+  step: Int,
+  low: Int,
+) {
+  key = Progression(min(a, b), positive(key_step), if is_endless { none } else { max(a, b) })
+  map = map_of([key])
+  new_step = positive(step)
+  found = map.earliest_start(new_step, low) catch Overflow(_) { none }
+  if found is some(start) {
+    expect map.first_collision(Progression(start, new_step)) is none
+  }
+
+  if found != low {
+    blocked = found.map(start => start - 1) else top
+    expect map.first_collision(Progression(blocked, new_step)) is not none
+  }
+}
+
 // None of the tests below would finish if the search tried each start.
 
 test "keys that take everything between them leave no start" {
@@ -104,11 +130,18 @@ test "single numbers far in the future hold a start back" {
     == huge + 2
 }
 
-test "a long key is outlasted by a step that shares no factor with it" {
-  (a, b) = (1_000_000_007, 1_618_033_989)
+test "a long key, whole or divided, is outlasted by a step that shares no factor with it" {
+  (a, b) = each((1_000_000_007, 1_618_033_989), (86_400_000, 5_339_803))
+  key = Progression(0, a, end: 5 * huge)
 
   // By Sylvester's theorem, this is the largest number that's no sum of multiples of a and b.
   largest_gap = a * b - a - b
-  expect map_of([Progression(0, a, end: 5 * huge / a * a)]).earliest_start(b)
-    == 5 * huge / a * a - largest_gap
+  expect map_of(key.divide(each(1, 2))).earliest_start(b) == try key.last - largest_gap
+}
+
+test "a minor key doesn't slow the search past a divided one" {
+  (minor, major) =
+    (Progression(huge, 41, end: huge + 1_300_000_000), Progression(0, 15_572, end: huge / 1000))
+  start = try map_of([minor, major]).earliest_start(312_538_337)
+  expect map_of(major.divide(4) + [minor]).earliest_start(312_538_337) == start
 }
