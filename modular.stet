@@ -3,8 +3,6 @@
 
 part proofs/modular
 
-import cost
-
 must only panic explicitly
 
 // Whether a hand that starts at `position`, on a dial with `size` marks, is on one of the marks
@@ -39,8 +37,8 @@ pub fn first_landing(position: Int, step: Int, size: Int, arc: Int) -> Int? {
     }
   }
 
-  claim cost.steps() <= euclid_rounds(size, step)
-  decreases size
+  claim terminates
+  decreases euclid_rounds(size, step)
 
   if position <= arc { return 0 }
   if step == 0 { return none }

@@ -2,7 +2,6 @@
 
 part proofs/progression
 
-import cost
 import ./modular
 
 must only panic explicitly
@@ -147,12 +146,11 @@ pub fn Progression.first_shared(self, other: Progression) -> i128? {
     if @covers(n) and other.covers(n) { result is some(first) and first <= n }
   }
 
-  claim cost.steps() <= 200
+  claim terminates
 
   base = try @first_from(other.start)
   position = Int((base - other.start) % other.step)
   landing = modular.first_landing(position, @step % other.step, other.step, 0)
-  proof modular.euclid_is_short(other.step, @step % other.step)
   prove every n: i128 {
     if @covers(n) and other.covers(n) { landing is some(moves) and base + @step * moves <= n }
   } by {

@@ -80,6 +80,7 @@ proof fn euclid_halves(larger: Int, smaller: Int, bits: Int) {
   }
 }
 
+// `first_landing` has fewer rounds left at each level, so this bounds its depth.
 pub proof fn euclid_is_short(larger: Int, smaller: Int) {
   require 0 <= smaller < larger <= Int.max_value()
   claim euclid_rounds(larger, smaller) <= 128
