@@ -17,3 +17,10 @@
 5. Looking a number up finds its owner, and a walk gives each occupied number once, in order.
 6. A suggested start fits, and no earlier one does.
 7. Overflow is reported. No number wraps around, or is silently dropped.
+
+## Other rules
+- Cutting out a key's only number removes the key, and drops its value.
+- Parts are never joined again. Removing one part of a cut or divided key leaves the others.
+- A key that has fewer numbers than the parts asked for is divided into one part for each number.
+- Cutting a free number, or dividing or removing a key that isn't in the map, returns none.
+- With an end, `earliest_start` accepts a start that leaves room for just one number.
