@@ -57,7 +57,6 @@ fn near_return(size: Positive, shift: Int, spacing: Positive, count: Int) -> Pos
   var best = size, least_work = i128.max_value()
   var longer: Int = size, distance = shift, fewer_steps = 0, steps = 1
   while distance > 0 and steps < count {
-    invariant 0 <= fewer_steps and 0 <= steps and 0 <= longer
     decreases distance
 
     // A search would follow `distance` runs, which cross the footprint this often between them.

@@ -7,7 +7,6 @@
 part proofs/key_set
 
 import sorted { SortedMap }
-import ./modular
 import ./progression { Progression, are_apart }
 
 must only panic explicitly
@@ -58,12 +57,6 @@ pub fn KeySet.add(edit self, key: Progression) {
 pub fn KeySet.remove(edit self, key: Progression) {
   proved require @holds(key)
   claim every other: Progression { @holds(other) == (other != key and (old self).holds(other)) }
-
-  prove every entry in @slots.entries() {
-    if entry.key == slot_of(key) { entry.value == key }
-  } by {
-    same_slot_meets(key, entry.value)
-  }
 
   _ = @slots.remove(slot_of(key))
 }

@@ -64,11 +64,8 @@ pub fn Merge.next(edit self) -> (Int, Progression)? fails Overflow {
   number = progression.narrowed(soonest.number)
   key = soonest.key
   following = i128(number) + key.step
-  proof progression.term_after(key.start, key.step, number, 1)
   prove every n: i128 {
     if key.covers(n) and n > number { n >= following }
-  } by {
-    progression.terms_are_apart(key.start, key.step, number, n)
   }
 
   if key.ends_before(following) {

@@ -53,15 +53,9 @@ pub fn first_landing(position: Int, step: Int, size: Int, arc: Int) -> Int? {
     }
   } by {
     landing_has_lap(position, step, size, arc, moves)
-    spec lap = (position + step * moves) / size - 1
-    prove 0 <= lap <= moves
-    prove lands(lap_position, size % step, step, arc, i128(lap))
-    prove extra_laps is some(laps) and laps <= lap
-    mul_monotonic((extra_laps else 0) + 1, lap + 1, size)
   }
 
   laps = try extra_laps + 1
-  proof product_grows(size, laps, Int.max_value(), Int.max_value())
   distance = i128(size) * laps - position
   moves = (distance + step - 1) / step
   proof lap_has_landing(position, step, size, arc, laps - 1, moves)

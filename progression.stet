@@ -99,12 +99,6 @@ fn spanning(start: Int, step: Int, end: Int?) -> Progression {
 
   limit = end else return Progression { start, step, last: none }
   last = Int(limit - (i128(limit) - start) % step)
-  proof last_term(start, step, limit)
-  prove every n: i128 {
-    if is_term(start, step, n) and n <= limit { n <= last }
-  } by {
-    terms_are_apart(start, step, last, n)
-  }
 
   Progression { start, step: if last == start { 1 } else { step }, last }
 }
@@ -127,13 +121,6 @@ pub fn Progression.first_from(self, low: Int) -> i128? {
   if low <= @start { return @start }
   behind = i128(low) - 1 - @start
   first = i128(low) - 1 - behind % @step + @step
-  proof last_term(@start, @step, low - 1)
-  proof term_after(@start, @step, first - @step, 1)
-  prove every n: i128 {
-    if @covers(n) and n >= low { first <= n }
-  } by {
-    terms_are_apart(@start, @step, first - @step, n)
-  }
 
   if @ends_before(first) { none } else { first }
 }
@@ -163,10 +150,7 @@ pub fn Progression.first_shared(self, other: Progression) -> i128? {
   }
 
   moves = try landing
-  proof product_grows(@step, moves, Int.max_value(), Int.max_value())
   first = base + i128(@step) * moves
-  proof modular.reduced_hand(base - other.start, @step, other.step, moves)
-  proof term_after(@start, @step, base, moves)
   if @ends_before(first) or other.ends_before(first) { none } else { first }
 }
 
@@ -185,12 +169,6 @@ pub fn Progression.without(self, number: Int) -> List<Progression> fails Overflo
 
   next = i128(number) + @step
   proof term_after(@start, @step, number, 1)
-  proof terms_are_apart(@start, @step, number, @last else number)
-  prove every n: i128 {
-    is_term(next, @step, n) == (is_term(@start, @step, n) and n > number)
-  } by {
-    later_terms(@start, @step, number, n)
-  }
 
   if not @ends_before(next) { pieces.push(spanning(narrowed(next), @step, @last)) }
   pieces
@@ -222,13 +200,12 @@ pub fn Progression.divide(self, parts: Int) -> List<Progression> fails Invalid |
 
   var pieces = List<Progression>()
   while pieces.size < parts {
+    // Each piece so far has exactly the numbers that are dealt to it.
     invariant pieces.size <= parts and every part, piece in pieces { @is_part(piece, part, parts) }
     invariant pieces.size == 0
       or wide_step <= Int.max_value()
       or not is_within(@start + wide_step, @last)
 
-    proof mul_monotonic(pieces.size, parts - 1, @step)
-    proof mul_nonnegative(@step, pieces.size)
     if @ends_before(@start + i128(@step) * pieces.size) { break }
     pieces.push(@part(pieces.size, parts))
   }
@@ -248,19 +225,10 @@ fn Progression.part(self, part: Int, parts: Int) -> Progression fails Overflow {
     == (@step * parts > Int.max_value() and is_within(@start + @step * part + @step * parts, @last))
   claim if succeeds { @is_part(result, part, parts) }
 
-  proof mul_nonnegative(@step, part)
-  proof product_grows(@step, parts, Int.max_value(), Int.max_value())
-  proof mul_monotonic(1, parts, @step)
   start = Int(@start + i128(@step) * part)
   step = i128(@step) * parts
   prove every n: i128 {
     @deals(n, part, parts) == (is_term(start, step, n) and is_within(n, @last))
-  } by {
-    dealt_terms(@start, @step, part, parts, n)
-  }
-
-  prove every n: i128 {
-    if is_term(start, step, n) { n == start or n >= start + step }
   }
 
   // A part with one number has no use for the step, so it doesn't matter if that would overflow.

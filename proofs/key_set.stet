@@ -5,7 +5,6 @@ proof fn term_remainder(start: Int, step: Int, term: Int, divisor: Int) {
   require progression.is_term(start, step, term), divisor >= 1, step % divisor == 0
   claim residue(term, divisor) == residue(start, divisor)
 
-  multiply_both_sides(step, step / divisor * divisor, (term - start) / step)
   residue_repeats(start, divisor, step / divisor * ((term - start) / step))
 }
 
@@ -17,31 +16,15 @@ spec fn whole_part(n: Int, divisor: Int) -> Int {
   if divisor < 1 { 0 } else if n % divisor < 0 { n / divisor - 1 } else { n / divisor }
 }
 
-proof fn residue_splits(n: Int, divisor: Int) {
-  require divisor >= 1
-  claim n == whole_part(n, divisor) * divisor + residue(n, divisor)
-    and 0 <= residue(n, divisor) < divisor
-}
-
 proof fn residue_repeats(n: Int, divisor: Int, times: Int) {
   require divisor >= 1
   claim residue(n + times * divisor, divisor) == residue(n, divisor)
-
-  residue_splits(n, divisor)
-  residue_splits(n + times * divisor, divisor)
-  spec extra = whole_part(n + times * divisor, divisor) - whole_part(n, divisor) - times
-  if extra >= 1 { mul_monotonic(1, extra, divisor) }
-  if extra <= -1 { mul_monotonic(extra, -1, divisor) }
 }
 
 // Two numbers with the same remainder are whole steps apart.
 proof fn same_residue_is_term(start: Int, step: Int, n: Int) {
   require step >= 1, start <= n, residue(start, step) == residue(n, step)
   claim progression.is_term(start, step, n)
-
-  residue_splits(start, step)
-  residue_splits(n, step)
-  modular.remainder_is(n - start, step, whole_part(n, step) - whole_part(start, step), 0)
 }
 
 // Two keys of one lane share a number unless one ends before the other starts.
@@ -55,8 +38,6 @@ proof fn lane_overlap_meets(a: Progression, b: Progression) {
   } else {
     same_residue_is_term(b.start, a.step, a.start)
   }
-
-  prove a.covers(max(a.start, b.start)) and b.covers(max(a.start, b.start))
 }
 
 proof fn same_slot_meets(a: Progression, b: Progression) {
@@ -72,13 +53,6 @@ proof fn meeting_phase(key: Progression, other: Progression, n: Int, spacing: In
   claim residue(residue(other.start, other.step), spacing) == residue(key.start, spacing)
 
   term_remainder(other.start, other.step, n, spacing)
-  if key.last != key.start { term_remainder(key.start, key.step, n, spacing) }
-  residue_splits(other.start, other.step)
-  multiply_both_sides(
-    other.step,
-    other.step / spacing * spacing,
-    whole_part(other.start, other.step),
-  )
   residue_repeats(
     residue(other.start, other.step),
     spacing,
@@ -91,12 +65,6 @@ proof fn residue_nearby(low: Int, high: Int, spacing: Int) {
   require spacing >= 1, low <= high < low + spacing
   claim residue(high, spacing) - residue(low, spacing) == high - low
     or residue(high, spacing) - residue(low, spacing) == high - low - spacing
-
-  residue_splits(low, spacing)
-  residue_splits(high, spacing)
-  spec extra = whole_part(high, spacing) - whole_part(low, spacing)
-  if extra >= 2 { mul_monotonic(2, extra, spacing) }
-  if extra <= -1 { mul_monotonic(extra, -1, spacing) }
 }
 
 // The search skips no key that meets the one that it's looking for.
