@@ -26,3 +26,21 @@ proof fn parts_cover_all(whole: Progression, pieces: [Progression], parts: Int) 
     prove part < pieces.size and pieces[part].covers(n)
   }
 }
+
+// Two keys differ in their starts, their second numbers, or else the number after one ends.
+pub proof fn different_keys_differ(a: Progression, b: Progression) {
+  require a != b
+  claim any n: i128 { a.covers(n) != b.covers(n) }
+
+  spec witness = if a.start != b.start {
+    min(a.start, b.start)
+  } else if a.last == a.start or b.last == b.start {
+    a.start + max(a.step, b.step)
+  } else if a.step != b.step {
+    a.start + min(a.step, b.step)
+  } else {
+    min(a.last else Int.max_value(), b.last else Int.max_value()) + a.step
+  }
+
+  prove a.covers(witness) != b.covers(witness)
+}

@@ -23,6 +23,13 @@ test "a progression has the numbers that counting gives" (plain: Plain, number: 
   expect key.first_from(number) == plain.numbers().first_where(n => n >= number).map(n => i128(n))
 }
 
+test "two keys are equal exactly when counting gives them the same numbers" {
+  length = each(0..=12)
+  a = Plain { start: 0, step: each(1..=4), length }
+  b = Plain { start: each(0, 1), step: each(1..=4), length: each(none, some(0), some(length + 1)) }
+  expect (a.key() == b.key()) == (a.numbers() == b.numbers())
+}
+
 test "the first shared number is the one that counting finds" (a: Plain, b: Plain) {
   others = Set.of(b.numbers())
   first = a.numbers().first_where(n => others.has(n))
