@@ -158,6 +158,11 @@ pub fn Progression.first_shared(self, other: Progression) -> i128? {
 // then the part after. It fails if that would have to start past the largest Int.
 pub fn Progression.without(self, number: Int) -> List<Progression> fails Overflow {
   claim fails == (@covers(number) and @last is none and number + @step > Int.max_value())
+  claim if fails overflow { overflow.number == number + @step }
+  claim if succeeds {
+    if @covers(number) { @is_cut_into(result, number) } else { result == [self] }
+  }
+
   claim if succeeds {
     are_all_apart(result)
       and every n: i128 { any_covers(result, n) == (@covers(n) and n != number) }
@@ -174,6 +179,18 @@ pub fn Progression.without(self, number: Int) -> List<Progression> fails Overflo
   pieces
 }
 
+// Whether the pieces are its numbers before `number`, if it has any, and then those after, if it
+// has any.
+pub spec fn Progression.is_cut_into(self, pieces: [Progression], number: Int) -> Bool {
+  earlier = if number == @start { 0 } else { 1 }
+  later = if @last == number { 0 } else { 1 }
+  pieces.size == earlier + later and every at, piece in pieces {
+    every n: i128 {
+      piece.covers(n) == (@covers(n) and if at < earlier { n < number } else { n > number })
+    }
+  }
+}
+
 // Deals its numbers out in turn to interleaved parts, whose step is `parts` times its own. If it
 // has fewer numbers than that, each gets a part to itself. It fails if a part's start or step
 // wouldn't fit in an Int.
@@ -184,6 +201,8 @@ pub fn Progression.divide(self, parts: Int) -> List<Progression> fails Invalid |
     == (parts < 1
       or (wide_step > Int.max_value() and is_within(@start + wide_step, @last))
       or (last_start > Int.max_value() and @last is none))
+  claim (fails Invalid.parts_not_positive) == (parts < 1)
+  claim if fails and parts >= 1 { fails Overflow }
   claim if succeeds {
     result.size <= parts and every part, piece in result { @is_part(piece, part, parts) }
   }

@@ -92,6 +92,16 @@ pub fn RepeatingMap.cut<V: Owned + Copy>(edit self, number: Int) -> ignorable Li
       and key.last is none
       and number + key.step > Int.max_value())
   claim if fails { identical(self, old self) } else { @get(number) is none }
+  claim if (old self).owner(number) is none {
+    succeeds and result is none and identical(self, old self)
+  }
+
+  claim if succeeds and (old self).owner(number) is some(key) {
+    result is some(pieces)
+      and key.is_cut_into(pieces, number)
+      and @has_replaced(old self, key, pieces)
+  }
+
   claim every n: Int { n == number or identical(@get(n), (old self).get(n)) }
 
   key = try @owner(number)
@@ -107,7 +117,9 @@ pub fn RepeatingMap.divide<V: Owned + Copy>(
   key: Progression,
   parts: Int,
 ) -> ignorable List<Progression>? fails Invalid | Overflow {
-  claim if fails or not (old self).has_key(key) { identical(self, old self) }
+  claim fails == ((old self).has_key(key) and key.divide(parts) fails)
+  claim if fails { identical(self, old self) }
+  claim if not (old self).has_key(key) { succeeds and result is none and identical(self, old self) }
   claim if (old self).has_key(key) and key.divide(parts) returns pieces {
     succeeds and result == pieces and @has_replaced(old self, key, pieces)
   }

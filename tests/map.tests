@@ -1,5 +1,5 @@
 import repeating { Collision, Invalid, Overflow, Progression, RepeatingMap }
-import ./model { Plain, Small, SmallStep, horizon, numbers_of }
+import ./model { Plain, Small, SmallStep, horizon, map_of, numbers_of }
 
 const top = Int.max_value()
 const bottom = Int.min_value()
@@ -61,6 +61,23 @@ test "a cut frees one number, which another key can then take" {
   map.insert(Progression.single(16), "repair")
   expect map.get(10) == "backup" and map.get(16) == "repair" and map.get(22) == "backup"
   expect map.cut(16) == [] and map.size() == 2
+}
+
+test "a cut returns the numbers before and after it, which replace just its own key" (
+  plains: List<Plain>,
+  number: Small,
+) {
+  var map = map_of(plains.map(plain => plain.key()))
+  keys = map.keys()
+  key = keys.first_where(each => numbers_of(each).has(number)) else {
+    expect map.cut(number) is none and map.keys() == keys
+    return
+  }
+
+  sides = [numbers_of(key).filter(n => n < number), numbers_of(key).filter(n => n > number)]
+  pieces = try map.cut(number)
+  expect pieces.map(numbers_of) == sides.filter(side => not side.is_empty())
+  expect map.keys() == (keys.filter(each => each != key) + pieces).sorted_by(each => each.start)
 }
 
 test "a cut whose rest would start past the largest Int is refused" {

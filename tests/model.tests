@@ -1,7 +1,7 @@
 // A slow, plain reading of the spec for the tests to compare with. It finds everything by counting,
 // and calls none of the package's arithmetic.
 
-import repeating { Progression }
+import repeating { Progression, RepeatingMap }
 
 // The steps' least common multiple is 840, and no end is past 80. So anything that ever happens
 // among small keys has happened by the horizon.
@@ -30,4 +30,14 @@ pub fn counted(start: Int, step: Int, end: Int?) -> List<Int> {
   }
 
   numbers
+}
+
+// Stores each key's position under it, and leaves out any that collides with an earlier one.
+pub fn map_of(keys: [Progression]) -> RepeatingMap<Int> {
+  var map = RepeatingMap<Int>()
+  for at, key in keys {
+    if map.first_collision(key) is none { map.insert(key, at) }
+  }
+
+  map
 }

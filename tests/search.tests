@@ -1,20 +1,10 @@
 import random
 import repeating { Invalid, Overflow, Progression, RepeatingMap }
-import ./model { Plain, Small, counted }
+import ./model { Plain, Small, counted, map_of }
 
 const top = Int.max_value()
 const bottom = Int.min_value()
 const huge = 1_000_000_000_000_000_000
-
-// Leaves out any key that collides with an earlier one.
-fn map_of(keys: [Progression]) -> RepeatingMap<Int> {
-  var map = RepeatingMap<Int>()
-  for key in keys {
-    if map.first_collision(key) is none { map.insert(key, 0) }
-  }
-
-  map
-}
 
 test "the earliest start depends on the step, and on when keys end" {
   map = map_of([Progression(0, 6), Progression(1, 6, end: 100)])
