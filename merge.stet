@@ -20,9 +20,15 @@ pub spec fn Merge.visits_left(self, n: Int) -> Int {
   if is_within(n, @end) { @pending.items().count(item => item.has_left(n)) } else { 0 }
 }
 
+// Whether the stream may still give one of this key's numbers.
+pub spec fn Merge.draws_on(self, key: Progression) -> Bool {
+  any item in @pending.items() { item.key == key }
+}
+
 // An empty stream, which will leave out any number that's past `end`.
 pub fn Merge.new(end: Int?) -> Merge {
   claim result.ends_at(end) and every n: i128 { result.visits_left(n) == 0 }
+  claim every key: Progression { not result.draws_on(key) }
 
   Merge { pending: Heap(), end }
 }
@@ -32,6 +38,10 @@ pub spec fn Merge.ends_at(self, end: Int?) -> Bool { @end == end }
 // Adds a key's numbers from `low` on.
 pub fn Merge.add(edit self, key: Progression, low: Int) {
   claim @end == old @end
+  claim every other: Progression {
+    if @draws_on(other) { other == key or (old self).draws_on(other) }
+  }
+
   claim every n: i128 {
     @visits_left(n)
       == (old self).visits_left(n)
@@ -43,17 +53,25 @@ pub fn Merge.add(edit self, key: Progression, low: Int) {
 
 // Returns the least number that's left, with its key. It fails if that's past the largest Int.
 pub fn Merge.next(edit self) -> (Int, Progression)? fails Overflow {
+  claim every key: Progression {
+    if @draws_on(key) { (old self).draws_on(key) }
+  }
+
   claim if fails {
     identical(self, old self) and every n: Int { @visits_left(n) == 0 }
   }
 
-  claim if fails overflow { @visits_left(overflow.number) > 0 }
+  claim if fails overflow {
+    @visits_left(overflow.number) > 0
+      and every n: i128 { n >= overflow.number or @visits_left(n) == 0 }
+  }
+
   claim if succeeds and result is none {
-    every n: i128 { (old self).visits_left(n) == 0 }
+    identical(self, old self) and every n: i128 { (old self).visits_left(n) == 0 }
   }
 
   claim if succeeds and result is some((number, key)) {
-    key.covers(number) and every n: i128 {
+    (old self).draws_on(key) and key.covers(number) and every n: i128 {
       (n >= number or (old self).visits_left(n) == 0)
         and @visits_left(n) == (old self).visits_left(n) - if n == number { 1 } else { 0 }
     }

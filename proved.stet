@@ -1,7 +1,7 @@
 // Laws of the whole map. This file is only here for its proofs, and users can't import it.
 
 import ./progression
-import ./repeating { Progression, RepeatingMap }
+import ./repeating { Overflow, Progression, RepeatingMap }
 
 // This holds of every map, however it was built.
 pub proof fn no_number_has_two_owners(
@@ -24,4 +24,45 @@ pub proof fn keys_are_equal_if_they_cover_the_same_numbers(a: Progression, b: Pr
   claim (a == b) == every n: i128 { a.covers(n) == b.covers(n) }
 
   if a != b { progression.different_keys_differ(a, b) }
+}
+
+// What a caller's loop sees: each occupied number in the range, once and in ascending order, with
+// its owner and its value. It only fails if the range has an occupied number past the largest Int.
+pub fn walk_to_the_end(map: RepeatingMap<Int>, start: Int, end: Int?) -> List<Seen> fails Overflow {
+  claim fails == any n: i128 { n > Int.max_value() and is_due(map, start, end, n) }
+  claim if succeeds {
+    is_faithful(map, result) and every n: Int {
+      result.any(each => each.number == n) == is_due(map, start, end, n)
+    }
+  }
+
+  var seen = List<Seen>()
+  for found in map.walk(start, end) {
+    invariant _rest.reads_from(map) and is_faithful(map, seen)
+    invariant every n: i128 {
+      is_due(map, start, end, n) == (_rest.has_left(n) or seen.any(each => each.number == n))
+    }
+
+    invariant every each in seen {
+      every n: i128 { n > each.number or not _rest.has_left(n) }
+    }
+
+    seen.push(Seen { number: found.number, key: found.key, value: found.value })
+  }
+
+  seen
+}
+
+pub data Seen { number: Int, key: Progression, value: Int }
+
+pub spec fn is_due(map: RepeatingMap<Int>, start: Int, end: Int?, n: Int) -> Bool {
+  map.is_occupied(n) and start <= n and progression.is_within(n, end)
+}
+
+pub spec fn is_faithful(map: RepeatingMap<Int>, seen: [Seen]) -> Bool {
+  every at, each in seen {
+    map.owner(each.number) == each.key
+      and map.get(each.number) == each.value
+      and (at == 0 or seen[at - 1].number < each.number)
+  }
 }

@@ -1,4 +1,5 @@
 import repeating { Overflow, Progression, RepeatingMap }
+import ./model { Plain, Small, counted, map_of }
 
 const top = Int.max_value()
 
@@ -10,6 +11,20 @@ test "a walk interleaves the keys, and includes both of its ends" {
     == "9 report, 10 backup, 16 backup, 21 report, 22 backup, 28 backup, 34 backup"
   expect map.walk().first()?.key == Progression(-3, 12, end: 21)
   expect map.walk(11, 15).count() == 0 and map.walk(10, 9).count() == 0
+}
+
+test "a walk gives each number in its range with the key and the value that were stored" (
+  plains: List<Plain>,
+  start: Small,
+  end: Small,
+) {
+  map = map_of(plains.map(plain => plain.key()))
+  expected = counted(start, 1, end).filter_map(n => {
+    at = try plains.find_where(plain => map.has_key(plain.key()) and plain.numbers().has(n))
+    (n, plains[at].key(), Int(at))
+  })
+
+  expect map.walk(start, end).map(slot => (slot.number, slot.key, copy slot.value)) == expected
 }
 
 test "an empty map has nothing to walk" { expect RepeatingMap<Int>().walk().count() == 0 }
