@@ -29,7 +29,20 @@ pub fn RepeatingMap.new() -> RepeatingMap<V> {
 pub fn RepeatingMap.size(self) -> Size { @values.size }
 
 // Returns the keys in the order of their starts.
-pub fn RepeatingMap.keys(self) -> List<Progression> { @values.keys().sorted_by(key => key.start) }
+pub fn RepeatingMap.keys(self) -> List<Progression> {
+  claim result.size == @size() and every key: Progression { result.has(key) == @has_key(key) }
+  claim every at in 1..result.size { result[at - 1].start < result[at].start }
+
+  keys = @values.keys().sorted_by(key => key.start)
+  prove every at in 1..keys.size { keys[at - 1].start != keys[at].start } by {
+    prove keys[at - 1] != keys[at]
+    prove @has_key(keys[at - 1]) and @has_key(keys[at])
+    prove are_apart(keys[at - 1], keys[at])
+    prove keys[at].covers(keys[at].start)
+  }
+
+  keys
+}
 
 pub fn RepeatingMap.has_key(self, key: Progression) -> Bool { @values.has(key) }
 
