@@ -4,8 +4,10 @@
 // start `base + offset` is blocked if a key has a number, at or after `base`, that's a multiple of
 // `size` further on. So a key's footprint is its numbers wrapped round a dial with `size` marks.
 
-import ./modular
-import ./progression { Progression }
+part proofs/footprint
+
+import ./modular { is_multiple, residue, residue_repeats, splits, whole_part }
+import ./progression { Integer, Progression, is_within }
 
 must only panic explicitly
 
@@ -24,11 +26,25 @@ pub type Footprint {
   steps_per_spacing: Int,
 } where 0 <= first, count <= cycle, 0 <= steps_per_spacing < cycle
 
+// What a footprint means. `Footprint.of` ties this to the key's own numbers.
+pub spec fn Footprint.covers(self, offset: Int) -> Bool {
+  (offset - @first) % @spacing == 0 and @steps_to_land(offset - @first) < @count
+}
+
+// How many of the key's steps it takes to land `distance` further on, for a multiple of `spacing`.
+spec fn Footprint.steps_to_land(self, distance: Int) -> Int {
+  residue(distance / @spacing * @steps_per_spacing, @cycle)
+}
+
 // Returns none if the key has no number from `base` to `end`.
 pub fn Footprint.of(key: Progression, base: i128, end: Int?, size: Positive) -> Footprint? {
   require Int.min_value() <= base <= i128(Int.max_value()) + 1
+  claim every offset in 0..size {
+    key.meets(base + offset, size, end) == (result is some(found) and found.covers(offset))
+  }
 
   next = max(key.start, base + (key.start - base).floor_mod(key.step))
+  proof next_is_first(key, base, next)
   var numbers_left = i128(size)
   if reach(key, end) is some(last) {
     if last < next { return none }
@@ -40,7 +56,7 @@ pub fn Footprint.of(key: Progression, base: i128, end: Int?, size: Positive) -> 
   cycle = size / spacing
   inverse = modular.first_landing(cycle - 1, shift / spacing % cycle, cycle, 0)
   count = Int(min(numbers_left, cycle))
-  Footprint {
+  found = Footprint {
     first: Int((next - base) % size),
     spacing,
     period: if count == cycle { spacing } else { near_return(size, shift, spacing, count) },
@@ -48,6 +64,13 @@ pub fn Footprint.of(key: Progression, base: i128, end: Int?, size: Positive) -> 
     count,
     steps_per_spacing: inverse else panic("dividing by their gcd leaves two numbers coprime"),
   }
+
+  proof inverse_undoes(found, size, shift)
+  prove every offset in 0..size { key.meets(base + offset, size, end) == found.covers(offset) } by {
+    is_exact(found, key, base, end, size, next, numbers_left, shift, offset)
+  }
+
+  found
 }
 
 // Returns a short distance at which the key lands again after only a few of its steps, forward or
@@ -78,10 +101,17 @@ pub fn reach(key: Progression, end: Int?) -> Int? {
 }
 
 // Whether it blocks every offset that's a multiple of `spacing` from its first.
-pub fn Footprint.is_full(self) -> Bool { @count == @cycle }
+pub fn Footprint.is_full(self) -> Bool {
+  claim if result {
+    every offset: Int { @covers(offset) == ((offset - @first) % @spacing == 0) }
+  }
+
+  @count == @cycle
+}
 
 pub fn Footprint.blocks(self, offset: Int) -> Bool {
   require offset >= 0
+  claim result == @covers(offset)
 
   (offset - @first) % @spacing == 0 and @steps_for(offset - @first) < @count
 }
@@ -90,8 +120,21 @@ pub fn Footprint.blocks(self, offset: Int) -> Bool {
 // block, or none if it blocks them all.
 pub fn Footprint.strides_to_clear(self, offset: Int, stride: Positive) -> Int? {
   require offset >= 0
+  claim every strides: Int {
+    if @covers(offset) and strides >= 0 and not @covers(offset + stride * strides) {
+      result is some(fewest) and fewest <= strides
+    }
+  }
 
   if stride % @spacing != 0 { return 1 }
+  prove every strides: Int {
+    if @covers(offset) and strides >= 0 and not @covers(offset + stride * strides) {
+      @count < @cycle and @lands_clear(offset, stride, strides)
+    }
+  } by {
+    clear_is_on_arc(self, offset, stride, strides)
+  }
+
   if @is_full() { return none }
 
   // In the order that the key would reach them, the offsets that it spares are one arc of a dial.
@@ -99,9 +142,10 @@ pub fn Footprint.strides_to_clear(self, offset: Int, stride: Positive) -> Int? {
   modular.first_landing(position, @steps_for(stride), @cycle, @cycle - @count - 1)
 }
 
-// How many of the key's steps it takes to land `distance` further on, for a multiple of `spacing`.
 fn Footprint.steps_for(self, distance: Int) -> Int {
   claim 0 <= result < @cycle
+  claim result == @steps_to_land(distance)
 
+  proof reduced_product(distance / @spacing, @steps_per_spacing, @cycle)
   Int(i128((distance / @spacing).floor_mod(@cycle)) * @steps_per_spacing % @cycle)
 }

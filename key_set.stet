@@ -7,6 +7,7 @@
 part proofs/key_set
 
 import sorted { SortedMap }
+import ./modular { residue, residue_repeats, whole_part }
 import ./progression { Progression, are_apart }
 
 must only panic explicitly

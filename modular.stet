@@ -5,6 +5,15 @@ part proofs/modular
 
 must only panic explicitly
 
+// The remainder that's never negative, and the quotient that goes with it.
+pub spec fn residue(n: Int, divisor: Int) -> Int {
+  if divisor < 1 { 0 } else if n % divisor < 0 { n % divisor + divisor } else { n % divisor }
+}
+
+pub spec fn whole_part(n: Int, divisor: Int) -> Int {
+  if divisor < 1 { 0 } else if n % divisor < 0 { n / divisor - 1 } else { n / divisor }
+}
+
 // Whether a hand that starts at `position`, on a dial with `size` marks, is on one of the marks
 // from 0 to `arc` after `moves` steps.
 pub spec fn lands(position: Int, step: Int, size: Int, arc: Int, moves: Int) -> Bool {

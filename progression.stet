@@ -54,6 +54,19 @@ pub spec fn are_apart(a: Progression, b: Progression) -> Bool {
   every n: i128 { not (a.covers(n) and b.covers(n)) }
 }
 
+// Any integer at all, where `any n: i128` would stop at 128 bits.
+pub spec data Integer { value: Int }
+
+// Whether it shares a number with start, start + step and so on, up to `end`. Unlike a key's, that
+// start may be past the largest Int.
+pub spec fn Progression.meets(self, start: Int, step: Int, end: Int?) -> Bool {
+  any n: Integer { @meets_at(n.value, start, step, end) }
+}
+
+pub spec fn Progression.meets_at(self, number: Int, start: Int, step: Int, end: Int?) -> Bool {
+  @covers(number) and is_term(start, step, number) and is_within(number, end)
+}
+
 pub spec fn are_all_apart(pieces: [Progression]) -> Bool {
   every j in 0..pieces.size {
     every i in 0..j { are_apart(pieces[i], pieces[j]) }

@@ -122,6 +122,8 @@ fn Window.skip(self, run: Run, blockers: [Footprint]) -> Int? {
 // Dividing too soon would be ruinous: a billion parts would each have to find a gap that the whole
 // run could reach in one skip. So a run is never divided into more parts than it has had tries.
 fn Window.parts_for(self, run: Run, blockers: [Footprint]) -> Positive? {
+  claim if result is some(parts) { run.stride * parts < @size }
+
   blockers
     .filter_map(blocker => {
       parts = try Positive.of(blocker.period / blocker.period.gcd(run.stride))
@@ -135,6 +137,11 @@ fn Window.parts_for(self, run: Run, blockers: [Footprint]) -> Positive? {
 fn Window.advance(self, offset: Offset, strides: Int, stride: Positive) -> Int? {
   require strides >= 0
   claim if result is some(next) { next >= offset + strides }
+  claim if offset + strides * stride < @size {
+    result == offset + strides * stride
+  } else {
+    result is none
+  }
 
   next = offset + i128(strides) * stride
   if next < @size { Int(next) } else { none }

@@ -1,5 +1,21 @@
 part of modular
 
+pub proof fn residue_repeats(n: Int, divisor: Int, times: Int) {
+  require divisor >= 1
+  claim residue(n + times * divisor, divisor) == residue(n, divisor)
+}
+
+pub proof fn splits(n: Int, divisor: Int) {
+  require divisor >= 1
+  claim n == divisor * whole_part(n, divisor) + residue(n, divisor)
+  claim 0 <= residue(n, divisor) < divisor
+}
+
+pub proof fn is_multiple(n: Int, divisor: Int, times: Int) {
+  require divisor >= 1, n == divisor * times
+  claim n % divisor == 0 and n / divisor == times
+}
+
 // Reducing the position and the step doesn't change where the hand is.
 pub proof fn reduced_hand(position: Int, step: Int, size: Int, moves: Int) {
   require 0 <= position, 0 <= step, 0 < size, 0 <= moves

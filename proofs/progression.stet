@@ -44,3 +44,11 @@ pub proof fn different_keys_differ(a: Progression, b: Progression) {
 
   prove a.covers(witness) != b.covers(witness)
 }
+
+pub proof fn shows_meeting(key: Progression, number: Int, start: Int, step: Int, end: Int?) {
+  require key.meets_at(number, start, step, end)
+  claim key.meets(start, step, end)
+
+  spec n = Integer { value: number }
+  prove key.meets_at(n.value, start, step, end)
+}

@@ -1,0 +1,193 @@
+part of footprint
+
+proof fn reduced_product(n: Int, factor: Int, divisor: Int) {
+  require factor >= 0, divisor >= 1
+  claim residue(n, divisor) * factor % divisor == residue(n * factor, divisor)
+
+  splits(n, divisor)
+  residue_repeats(residue(n, divisor) * factor, divisor, whole_part(n, divisor) * factor)
+}
+
+// Whether `next` is the key's first number from `base` on, or would be if the key didn't end.
+spec fn is_first_term(key: Progression, base: Int, next: Int) -> Bool {
+  progression.is_term(key.start, key.step, next) and next >= base and every n: Integer {
+    if key.covers(n.value) and n.value >= base { n.value >= next }
+  }
+}
+
+proof fn next_is_first(key: Progression, base: Int, next: Int) {
+  require next == max(key.start, base + residue(key.start - base, key.step))
+  claim is_first_term(key, base, next)
+
+  splits(key.start - base, key.step)
+  if next != key.start {
+    is_multiple(next - key.start, key.step, -whole_part(key.start - base, key.step))
+  }
+
+  prove every n: Integer {
+    if key.covers(n.value) and n.value >= base { n.value >= next }
+  } by {
+    progression.terms_are_apart(key.start, key.step, n.value, next)
+  }
+}
+
+// Whether it describes a hand that moves by `shift` on a dial with `size` marks.
+spec fn Footprint.follows(self, size: Int, shift: Int) -> Bool {
+  size == @spacing * @cycle
+    and shift % @spacing == 0
+    and (shift / @spacing * @steps_per_spacing - 1) % @cycle == 0
+}
+
+proof fn inverse_undoes(found: Footprint, size: Int, shift: Int) {
+  spec cycle = found.cycle
+
+  require size % found.spacing == 0,
+    cycle == size / found.spacing,
+    shift >= 0,
+    shift % found.spacing == 0
+  require modular.lands(cycle - 1, shift / found.spacing % cycle, cycle, 0, found.steps_per_spacing)
+
+  claim found.follows(size, shift)
+
+  spec product = shift / found.spacing * found.steps_per_spacing
+  modular.reduced_hand(cycle - 1, shift / found.spacing, cycle, found.steps_per_spacing)
+  is_multiple(product - 1, cycle, (cycle - 1 + product) / cycle - 1)
+}
+
+// If some steps take the hand a distance round the dial, then `steps_to_land` is no more than that.
+proof fn landing_is_counted(
+  found: Footprint,
+  size: Int,
+  shift: Int,
+  distance: Int,
+  steps: Int,
+  laps: Int,
+) {
+  require found.follows(size, shift), steps >= 0, shift * steps == distance + size * laps
+  claim distance % found.spacing == 0 and found.steps_to_land(distance) <= steps
+
+  spec unit = shift / found.spacing
+  spec inverse = found.steps_per_spacing
+  spec spare = (unit * inverse - 1) / found.cycle
+  spec marks = unit * steps - found.cycle * laps
+  prove shift == found.spacing * unit and unit * inverse == 1 + found.cycle * spare
+  is_multiple(distance, found.spacing, marks)
+  prove marks * inverse == steps + (spare * steps - laps * inverse) * found.cycle
+  residue_repeats(steps, found.cycle, spare * steps - laps * inverse)
+}
+
+// And `steps_to_land` steps do take it that distance.
+proof fn counted_is_landing(found: Footprint, size: Int, shift: Int, distance: Int) {
+  require size >= 1, found.follows(size, shift), distance % found.spacing == 0
+  claim (shift * found.steps_to_land(distance) - distance) % size == 0
+
+  spec unit = shift / found.spacing
+  spec inverse = found.steps_per_spacing
+  spec spare = (unit * inverse - 1) / found.cycle
+  spec marks = distance / found.spacing
+  spec steps = found.steps_to_land(distance)
+  spec laps = marks * spare - unit * whole_part(marks * inverse, found.cycle)
+  prove shift == found.spacing * unit and unit * inverse == 1 + found.cycle * spare
+  splits(marks * inverse, found.cycle)
+  prove unit * steps - marks == found.cycle * laps
+  is_multiple(shift * steps - distance, size, laps)
+}
+
+// The values that `Footprint.of` works out give the footprint exactly the offsets that meet the
+// key.
+proof fn is_exact(
+  found: Footprint,
+  key: Progression,
+  base: Int,
+  end: Int?,
+  size: Int,
+  next: Int,
+  numbers_left: Int,
+  shift: Int,
+  offset: Int,
+) {
+  require 0 <= offset < size, is_first_term(key, base, next), found.follows(size, shift)
+  require numbers_left >= 1, found.count == min(numbers_left, found.cycle)
+  require if reach(key, end) is some(last) {
+    last >= next and numbers_left == (last - next) / key.step + 1
+  } else {
+    numbers_left == size
+  }
+
+  require shift == if numbers_left == 1 { 0 } else { key.step % size }
+  require found.first == (next - base) % size
+  claim key.meets(base + offset, size, end) == found.covers(offset)
+
+  spec distance = offset - found.first
+  spec first_laps = (next - base) / size
+  spec step_laps = key.step / size
+  prove found.cycle <= size
+  prove every n: Integer {
+    if key.meets_at(n.value, base + offset, size, end) { found.covers(offset) }
+  } by {
+    progression.terms_are_apart(key.start, key.step, next, n.value)
+    spec steps = (n.value - next) / key.step
+    prove steps >= 0 and (reach(key, end) is none or steps < numbers_left)
+    prove key.step * steps == shift * steps + size * step_laps * steps
+    spec laps = (n.value - base - offset) / size - first_laps - step_laps * steps
+    landing_is_counted(found, size, shift, distance, steps, laps)
+  }
+
+  if found.covers(offset) {
+    spec steps = found.steps_to_land(distance)
+    spec number = next + key.step * steps
+    counted_is_landing(found, size, shift, distance)
+    prove key.step * steps == shift * steps + size * step_laps * steps
+    spec laps = (shift * steps - distance) / size + first_laps + step_laps * steps
+    is_multiple(number - base - offset, size, laps)
+    progression.term_after(key.start, key.step, next, steps)
+    prove is_within(number, reach(key, end))
+    progression.shows_meeting(key, number, base + offset, size, end)
+  }
+}
+
+// Whether some strides from an offset lead to the arc of the dial that the key never reaches.
+spec fn Footprint.lands_clear(self, offset: Int, stride: Int, strides: Int) -> Bool {
+  position = residue(@steps_to_land(offset - @first) - @count, @cycle)
+  modular.lands(position, @steps_to_land(stride), @cycle, @cycle - @count - 1, strides)
+}
+
+proof fn clear_is_on_arc(found: Footprint, offset: Int, stride: Int, strides: Int) {
+  require found.covers(offset), stride % found.spacing == 0, strides >= 0
+  require not found.covers(offset + stride * strides)
+  claim found.count < found.cycle and found.lands_clear(offset, stride, strides)
+
+  spec marks = (offset - found.first) / found.spacing
+  spec stride_marks = stride / found.spacing
+  spec inverse = found.steps_per_spacing
+  is_multiple(
+    offset + stride * strides - found.first,
+    found.spacing,
+    marks + stride_marks * strides,
+  )
+  prove found.steps_to_land(offset + stride * strides - found.first)
+    == residue(marks * inverse + stride_marks * inverse * strides, found.cycle)
+  turned_dial(marks * inverse, stride_marks * inverse, found.cycle, found.count, strides)
+}
+
+// Starting a hand `back` marks earlier leaves it that many marks earlier.
+proof fn turned_dial(position: Int, step: Int, size: Int, back: Int, moves: Int) {
+  spec mark = residue(position + step * moves, size)
+
+  require size >= 1, moves >= 0, 0 <= back <= mark
+
+  claim (residue(residue(position, size) - back, size) + residue(step, size) * moves) % size
+    == mark - back
+
+  splits(position, size)
+  splits(step, size)
+  splits(position + step * moves, size)
+  splits(residue(position, size) - back, size)
+  spec laps = whole_part(position + step * moves, size)
+    - whole_part(position, size)
+    - whole_part(step, size) * moves
+    - whole_part(residue(position, size) - back, size)
+  prove residue(residue(position, size) - back, size) + residue(step, size) * moves
+    == mark - back + laps * size
+  residue_repeats(mark - back, size, laps)
+}
