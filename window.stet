@@ -5,17 +5,28 @@
 // Keys that only block a run between them can't be skipped like that, so the run is divided into
 // interleaved ones that each key blocks alone. When and how it's divided only affects the speed.
 
+part proofs/window
+
 import ./footprint { Footprint, Positive }
+import ./modular
+import ./progression { is_term }
 
 must only panic explicitly
 
 pub type Window {
-  size: Positive,
+  pub readonly size: Positive,
   // Filed by their spacing, and then by their remainder.
   footprints: Map<Positive, Map<Int, List<Footprint>>>,
   // Roughly how many offsets are blocked by the footprints that have each period.
   coverage: Map<Positive, Int>,
 }
+  claim every spacing, by_remainder in @footprints {
+    every remainder, alike in by_remainder {
+      every each in alike {
+        each.spacing == spacing and each.first % spacing == remainder
+      }
+    }
+  }
 
 type Offset = Int where it >= 0
 type Outcome = free(Offset) | all_blocked | blocked_before(Offset)
@@ -23,9 +34,44 @@ type Outcome = free(Offset) | all_blocked | blocked_before(Offset)
 // The offsets from `next` on, `stride` apart. `tries` counts the blocked ones that it has met.
 data Run { next: Offset, stride: Positive, tries: Int = 0 } where 0 <= tries <= next
 
-pub fn Window.new(size: Positive) -> Window { Window { size, footprints: Map(), coverage: Map() } }
+spec fn Run.has(self, offset: Int) -> Bool { is_term(@next, @stride, offset) }
+
+pub spec fn Window.is_blocked(self, offset: Int) -> Bool {
+  any each: Footprint { @holds(each) and each.covers(offset) }
+}
+
+spec fn Window.holds(self, wanted: Footprint) -> Bool {
+  @footprints.get(wanted.spacing) is some(by_remainder)
+    and by_remainder.get(wanted.first % wanted.spacing) is some(alike)
+    and alike.has(wanted)
+}
+
+pub spec fn Window.is_blocked_before(self, limit: Int) -> Bool {
+  every offset in 0..limit { @is_blocked(offset) }
+}
+
+pub fn Window.new(size: Positive) -> Window {
+  claim result.size == size and every offset in 0..size { not result.is_blocked(offset) }
+
+  Window { size, footprints: Map(), coverage: Map() }
+}
 
 pub fn Window.add(edit self, added: Footprint) {
+  claim @size == old @size
+  claim every offset in 0..@size {
+    @is_blocked(offset) == ((old self).is_blocked(offset) or added.covers(offset))
+  }
+
+  prove every each: Footprint {
+    if each.spacing == added.spacing and each.first % each.spacing == added.first % added.spacing {
+      (not each.is_full() or is_hidden_by(added, each))
+        and (not added.is_full() or is_hidden_by(each, added))
+    }
+  } by {
+    full_hides_alike(each, added)
+    full_hides_alike(added, each)
+  }
+
   edit alike =
     @footprints.get_or_insert(added.spacing, Map()).get_or_insert(added.first % added.spacing, [])
 
@@ -40,8 +86,13 @@ pub fn Window.add(edit self, added: Footprint) {
 // Dividing a run to suit a minor key can spoil it for the keys that really cover the window. So a
 // search that takes long starts afresh from where it has got to, with runs that suit those.
 pub fn Window.first_free(self) -> Int? {
+  claim @is_blocked_before(result else @size)
+  claim if result is some(offset) { 0 <= offset < @size and not @is_blocked(offset) }
+
   var low: Offset = 0, budget = 8
   loop {
+    invariant @is_blocked_before(low)
+
     match @search(low, @main_period(budget / 4), budget) {
       :free(offset) => return offset
       :all_blocked => return none
@@ -64,10 +115,21 @@ fn Window.main_period(self, most: Int) -> Positive {
 
 // Tries up to `budget` offsets from `low` on, starting with `stride` interleaved runs.
 fn Window.search(self, low: Offset, stride: Positive, budget: Int) -> Outcome {
-  // Every free offset is in one of the runs, so the first free one to come up is the least.
+  proved require @is_blocked_before(low)
+  claim match result {
+    :free(offset) => offset < @size and @is_blocked_before(offset) and not @is_blocked(offset)
+    :all_blocked => @is_blocked_before(@size)
+    :blocked_before(offset) => offset < @size and @is_blocked_before(offset)
+  }
+
   var runs = Heap<Run>()
   @divide(edit runs, Run { next: low, stride: 1 }, stride)
   for _ in 0..budget {
+    invariant is_heap(runs.items(), is_sooner) and every run in runs.items() { run.next < @size }
+
+    // Every free offset is in one of the runs, so the first free one to come up is the least.
+    invariant every offset in 0..@size { @is_blocked(offset) or is_queued(runs, offset) }
+
     run = runs.pop(is_sooner) else break
     blockers = @blockers(run.next)
     if blockers.is_empty() { return :free(run.next) }
@@ -86,18 +148,63 @@ fn Window.search(self, low: Offset, stride: Positive, budget: Int) -> Outcome {
 
 fn Window.divide(self, edit runs: Heap<Run>, run: Run, parts: Positive) {
   require i128(run.stride) * parts <= Int.max_value()
+  proved require is_heap(runs.items(), is_sooner)
+  claim is_heap(runs.items(), is_sooner)
+  claim every each in runs.items() {
+    (old runs).items().has(each) or run.next <= each.next < @size
+  }
+
+  claim every offset in 0..@size {
+    if is_queued(old runs, offset) or run.has(offset) { is_queued(runs, offset) }
+  }
+
+  prove every offset in 0..@size {
+    if run.has(offset) {
+      is_term(run.next + run.part_of(offset, parts) * run.stride, run.stride * parts, offset)
+        and 0 <= run.part_of(offset, parts) < parts
+    }
+  } by {
+    is_in_its_part(run, offset, parts)
+  }
 
   for part in 0..parts {
+    invariant is_heap(runs.items(), is_sooner)
+    invariant every each in runs.items() {
+      (old runs).items().has(each) or run.next <= each.next < @size
+    }
+
+    invariant every offset in 0..@size {
+      if is_queued(old runs, offset) or (run.has(offset) and run.part_of(offset, parts) < part) {
+        is_queued(runs, offset)
+      }
+    }
+
     next = @advance(run.next, part, run.stride) else break
     runs.push(Run { next, stride: run.stride * parts }, is_sooner)
   }
 }
 
+spec fn is_queued(runs: Heap<Run>, offset: Int) -> Bool {
+  any run in runs.items() { run.has(offset) }
+}
+
 fn is_sooner(a: Run, b: Run) -> Bool { a.next < b.next }
 
 fn Window.blockers(self, offset: Offset) -> List<Footprint> {
+  claim every each: Footprint { result.has(each) == (@holds(each) and each.covers(offset)) }
+
   var blockers = List<Footprint>()
   for spacing, by_remainder in @footprints {
+    invariant every each: Footprint {
+      blockers.has(each) == (@holds(each) and each.covers(offset) and not _rest.has(each.spacing))
+    }
+
+    prove every each: Footprint {
+      if each.covers(offset) { each.first % each.spacing == offset % each.spacing }
+    } by {
+      same_remainder(offset, each.first, each.spacing)
+    }
+
     alike = by_remainder.get(offset % spacing) else continue
     blockers.append(alike.filter(each => each.blocks(offset)))
   }
@@ -107,11 +214,38 @@ fn Window.blockers(self, offset: Offset) -> List<Footprint> {
 
 // Returns the run's first offset that's past what any one blocker rules out, or none if that's all.
 fn Window.skip(self, run: Run, blockers: [Footprint]) -> Int? {
-  claim if result is some(next) { next > run.next }
+  proved require every each in blockers { @holds(each) and each.covers(run.next) }
+  proved require not blockers.is_empty()
+  claim if result is some(next) { run.next < next < @size }
+  claim every offset in 0..@size {
+    if run.has(offset) and not @is_blocked(offset) {
+      result is some(next) and is_term(next, run.stride, offset)
+    }
+  }
 
   var strides = 1
   for blocker in blockers {
+    invariant strides >= 1
+    invariant every offset in 0..@size {
+      if run.has(offset) and not @is_blocked(offset) { strides <= run.strides_to(offset) }
+    }
+
+    prove every offset in 0..@size {
+      if run.has(offset) and not @is_blocked(offset) {
+        0 <= run.strides_to(offset) <= offset
+          and not blocker.covers(run.next + run.stride * run.strides_to(offset))
+      }
+    }
+
     strides = max(strides, try blocker.strides_to_clear(run.next, run.stride))
+  }
+
+  prove every offset in 0..@size {
+    if run.has(offset) and not @is_blocked(offset) {
+      is_term(run.next + strides * run.stride, run.stride, offset)
+    }
+  } by {
+    stays_in_run(run, offset, strides)
   }
 
   @advance(run.next, strides, run.stride)
