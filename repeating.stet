@@ -6,7 +6,7 @@ pub module
 import ./footprint { Positive }
 import ./key_set { KeySet }
 import ./merge { Merge }
-import ./progression { any_covers, are_all_apart, are_apart, is_within }
+import ./progression { Integer, any_covers, are_all_apart, are_apart, is_within }
 import ./search
 
 must only panic explicitly
@@ -167,6 +167,18 @@ fn RepeatingMap.replace<V: Owned + Copy>(edit self, key: Progression, pieces: [P
 // be inserted, or none if there's no such start. It fails if the earliest is past the largest Int.
 pub fn RepeatingMap.earliest_start(self, step: Int, not_before: Int = 0, end: Int? = none) -> Int?
     fails Invalid | Overflow {
+  claim (fails Invalid) == (step < 1)
+  claim if succeeds and result is some(start) { @is_earliest_start(start, step, not_before, end) }
+  claim if succeeds and result is none {
+    every start: Integer {
+      start.value < not_before or not @has_room(start.value, step, end)
+    }
+  }
+
+  claim if fails Overflow(overflow) {
+    overflow.number > Int.max_value() and @is_earliest_start(overflow.number, step, not_before, end)
+  }
+
   stride = Positive.of(step) else fail Invalid.step_not_positive
   start = try search.first_fit(@values.keys(), stride, not_before, end)
   if end is some(limit) and start > limit { return none }
@@ -283,6 +295,25 @@ pub spec fn RepeatingMap.is_first_collision(self, key: Progression, found: Colli
         if @has_key(other) and other.covers(n) and key.covers(n) { found.number <= n }
       }
     }
+}
+
+// Whether start, start + step and so on, up to `end`, are all free, and there's at least one.
+pub spec fn RepeatingMap.has_room(self, start: Int, step: Int, end: Int?) -> Bool {
+  is_within(start, end) and every key: Progression {
+    if @has_key(key) { not key.meets(start, step, end) }
+  }
+}
+
+pub spec fn RepeatingMap.is_earliest_start(
+  self,
+  start: Int,
+  step: Int,
+  not_before: Int,
+  end: Int?,
+) -> Bool {
+  start >= not_before
+    and @has_room(start, step, end)
+    and every earlier in not_before..start { not @has_room(earlier, step, end) }
 }
 
 // Whether this is the map `before`, with one key's value moved to each of the pieces.
