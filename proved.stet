@@ -26,6 +26,32 @@ pub proof fn keys_are_equal_if_they_cover_the_same_numbers(a: Progression, b: Pr
   if a != b { progression.different_keys_differ(a, b) }
 }
 
+// `insert` accepts a key exactly if it `fits`. So a user is never sent to a start that's refused,
+// and is never made to wait, or turned away, when an earlier start would have been accepted.
+pub proof fn insert_agrees_with_the_suggested_start(
+  map: RepeatingMap<Int>,
+  step: Int,
+  not_before: Int,
+  end: Int?,
+  start: Int,
+) {
+  require step >= 1, start >= not_before, progression.is_within(start, end)
+
+  spec is_accepted = map.fits(Progression(start, step, end))
+  spec suggestion = map.earliest_start(step, not_before, end)
+  claim if suggestion returns some(found) and start <= found { is_accepted == (start == found) }
+  claim if suggestion returns none { not is_accepted }
+  claim if suggestion fails Overflow(overflow) { start < overflow.number and not is_accepted }
+
+  prove every key: Progression {
+    key.meets(start, step, end) != progression.are_apart(Progression(start, step, end), key)
+  } by {
+    progression.meeting_comes_soon(key, start, step, end)
+  }
+
+  prove is_accepted == map.has_room(progression.Integer { value: start }.value, step, end)
+}
+
 // What a caller's loop sees: each occupied number in the range, once and in ascending order, with
 // its owner and its value. It only fails if the range has an occupied number past the largest Int.
 pub fn walk_to_the_end(map: RepeatingMap<Int>, start: Int, end: Int?) -> List<Seen> fails Overflow {
