@@ -54,6 +54,7 @@ pub fn Footprint.of(key: Progression, base: i128, end: Int?, size: Positive) -> 
   shift = if numbers_left == 1 { 0 } else { key.step % size }
   spacing = size.gcd(shift)
   cycle = size / spacing
+  proof modular.inverse_exists(shift, size)
   inverse = modular.first_landing(cycle - 1, shift / spacing % cycle, cycle, 0)
   count = Int(min(numbers_left, cycle))
   found = Footprint {
@@ -77,9 +78,14 @@ pub fn Footprint.of(key: Progression, base: i128, end: Int?, size: Positive) -> 
 // back. Euclid's remainders are the candidates: each is shorter than the last, but takes more
 // steps.
 fn near_return(size: Positive, shift: Int, spacing: Positive, count: Int) -> Positive {
+  require 0 <= shift < size
+  claim never panics
+
   var best = size, least_work = i128.max_value()
   var longer: Int = size, distance = shift, fewer_steps = 0, steps = 1
   while distance > 0 and steps < count {
+    invariant 0 <= distance < longer and fewer_steps >= 0 and steps >= 0
+    invariant longer * steps + distance * fewer_steps == size
     decreases distance
 
     // A search would follow `distance` runs, which cross the footprint this often between them.

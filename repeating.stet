@@ -63,6 +63,7 @@ pub fn RepeatingMap.get(self, number: Int) -> edit V? { @values.get(try @owner(n
 // Returns the reason why `insert` would refuse a key, or none if the key fits.
 pub fn RepeatingMap.first_collision(self, key: Progression) -> Collision? {
   claim if result is some(found) { @is_first_collision(key, found) } else { @fits(key) }
+  claim terminates
 
   @index.first_collision(key)
 }
@@ -179,6 +180,11 @@ pub fn RepeatingMap.earliest_start(self, step: Int, not_before: Int = 0, end: In
     overflow.number > Int.max_value() and @is_earliest_start(overflow.number, step, not_before, end)
   }
 
+  claim terminates
+
+  // The one recursion is `first_landing`, which is at most 128 levels deep.
+  claim never panics except ["deep recursion"]
+
   stride = Positive.of(step) else fail Invalid.step_not_positive
   start = try search.first_fit(@values.keys(), stride, not_before, end)
   if end is some(limit) and start > limit { return none }
@@ -262,6 +268,8 @@ pub Walk<V> is Iterator {
           @has_left(n) == ((old self).has_left(n) and n != found.number)
         }
     }
+
+    claim never panics
 
     (number, key) = try @numbers.next()
     Occurrence {

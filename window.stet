@@ -91,7 +91,8 @@ pub fn Window.first_free(self) -> Int? {
 
   var low: Offset = 0, budget = 8
   loop {
-    invariant @is_blocked_before(low)
+    invariant @is_blocked_before(low) and low < @size and budget >= 1
+    decreases @size - low
 
     match @search(low, @main_period(budget / 4), budget) {
       :free(offset) => return offset
@@ -115,22 +116,26 @@ fn Window.main_period(self, most: Int) -> Positive {
 
 // Tries up to `budget` offsets from `low` on, starting with `stride` interleaved runs.
 fn Window.search(self, low: Offset, stride: Positive, budget: Int) -> Outcome {
-  proved require @is_blocked_before(low)
+  proved require @is_blocked_before(low), budget >= 1
   claim match result {
     :free(offset) => offset < @size and @is_blocked_before(offset) and not @is_blocked(offset)
     :all_blocked => @is_blocked_before(@size)
-    :blocked_before(offset) => offset < @size and @is_blocked_before(offset)
+    :blocked_before(offset) => low < offset < @size and @is_blocked_before(offset)
   }
 
   var runs = Heap<Run>()
   @divide(edit runs, Run { next: low, stride: 1 }, stride)
-  for _ in 0..budget {
-    invariant is_heap(runs.items(), is_sooner) and every run in runs.items() { run.next < @size }
+  for tried in 0..budget {
+    // The first try gets past `low`, so each search makes some progress.
+    invariant runs_up_to(runs, low) <= if tried == 0 { 1 } else { 0 }
+    invariant is_heap(runs.items(), is_sooner)
+      and every run in runs.items() { low <= run.next < @size }
 
     // Every free offset is in one of the runs, so the first free one to come up is the least.
     invariant every offset in 0..@size { @is_blocked(offset) or is_queued(runs, offset) }
 
     run = runs.pop(is_sooner) else break
+    prove runs_up_to(runs, low) == 0
     blockers = @blockers(run.next)
     if blockers.is_empty() { return :free(run.next) }
 
@@ -150,6 +155,10 @@ fn Window.divide(self, edit runs: Heap<Run>, run: Run, parts: Positive) {
   require i128(run.stride) * parts <= Int.max_value()
   proved require is_heap(runs.items(), is_sooner)
   claim is_heap(runs.items(), is_sooner)
+  claim every limit in 0..=run.next {
+    runs_up_to(runs, limit) <= runs_up_to(old runs, limit) + if limit == run.next { 1 } else { 0 }
+  }
+
   claim every each in runs.items() {
     (old runs).items().has(each) or run.next <= each.next < @size
   }
@@ -169,6 +178,11 @@ fn Window.divide(self, edit runs: Heap<Run>, run: Run, parts: Positive) {
 
   for part in 0..parts {
     invariant is_heap(runs.items(), is_sooner)
+    invariant every limit in 0..=run.next {
+      runs_up_to(runs, limit)
+        <= runs_up_to(old runs, limit) + if limit == run.next and part > 0 { 1 } else { 0 }
+    }
+
     invariant every each in runs.items() {
       (old runs).items().has(each) or run.next <= each.next < @size
     }
@@ -186,6 +200,10 @@ fn Window.divide(self, edit runs: Heap<Run>, run: Run, parts: Positive) {
 
 spec fn is_queued(runs: Heap<Run>, offset: Int) -> Bool {
   any run in runs.items() { run.has(offset) }
+}
+
+spec fn runs_up_to(runs: Heap<Run>, limit: Int) -> Int {
+  runs.items().count(run => run.next <= limit)
 }
 
 fn is_sooner(a: Run, b: Run) -> Bool { a.next < b.next }

@@ -62,3 +62,56 @@ pub proof fn euclid_is_short(larger: Int, smaller: Int) {
 
   euclid_halves(larger, smaller, 127)
 }
+
+// A divisor of two numbers that's also `larger * x + smaller * y`.
+spec data Bezout { divisor: Int, x: Int, y: Int }
+
+spec fn bezout(larger: Int, smaller: Int) -> Bezout {
+  decreases max(smaller, 0)
+
+  if smaller <= 0 or larger <= 0 { return Bezout { divisor: larger, x: 1, y: 0 } }
+  inner = bezout(smaller, larger % smaller)
+  Bezout { divisor: inner.divisor, x: inner.y, y: inner.x - larger / smaller * inner.y }
+}
+
+proof fn bezout_identity(larger: Int, smaller: Int) {
+  require 0 <= smaller < larger
+
+  spec found = bezout(larger, smaller)
+  claim found.divisor >= 1 and larger % found.divisor == 0 and smaller % found.divisor == 0
+  claim found.divisor == larger * found.x + smaller * found.y
+
+  decreases smaller
+
+  if smaller > 0 {
+    bezout_identity(smaller, larger % smaller)
+    spec times = larger / smaller * (smaller / found.divisor) + larger % smaller / found.divisor
+    is_multiple(larger, found.divisor, times)
+  }
+}
+
+// Once a step and a size are divided by their gcd, some number of moves goes on by exactly one
+// mark.
+pub proof fn inverse_exists(step: Int, size: Int) {
+  require 0 <= step < size <= Int.max_value()
+
+  spec common = size.gcd(step)
+  spec cycle = size / common
+  claim any moves: i128 {
+    moves >= 0 and lands(cycle - 1, step / common % cycle, cycle, 0, moves)
+  }
+
+  spec found = bezout(size, step)
+  bezout_identity(size, step)
+  spec unit = step / common
+  spec scale = common / found.divisor
+  prove common == found.divisor * scale and size == common * cycle and step == common * unit
+  prove common * (cycle * found.x * scale + unit * found.y * scale) == common
+  prove cycle * found.x * scale + unit * found.y * scale == 1
+  spec inverse = residue(found.y * scale, cycle)
+  splits(found.y * scale, cycle)
+  spec laps = 1 - found.x * scale - unit * whole_part(found.y * scale, cycle)
+  is_multiple(cycle - 1 + unit * inverse, cycle, laps)
+  reduced_hand(cycle - 1, unit, cycle, inverse)
+  prove lands(cycle - 1, unit % cycle, cycle, 0, inverse)
+}
