@@ -1,4 +1,4 @@
-import repeating { Overflow, Progression }
+import repeating { Invalid, Overflow, Progression }
 import ./model { Plain, Small, SmallStep, numbers_of }
 
 const top = Int.max_value()
@@ -15,6 +15,11 @@ expect Progression(bottom, top, end: top).last == top - 1
 expect "{Progression(4, 6)}" == "every 6 from 4"
 expect "{Progression(4, 6, end: 21)}" == "every 6 from 4 to 16"
 expect "{Progression.single(-4)}" == "only -4"
+
+expect "{Invalid.step_not_positive}" == "a step has to be at least 1"
+expect "{Invalid.ends_before_start}" == "a progression can't end before it starts"
+expect "{Invalid.parts_not_positive}" == "a progression has to be divided into at least 1 part"
+expect "{Overflow { number: i128(top) + 1 }}" == "9223372036854775808 is too large for an Int"
 
 test "a progression has the numbers that counting gives" (plain: Plain, number: Small) {
   key = plain.key()

@@ -93,6 +93,99 @@ test "for numbers of any size, the start fits and the one before it doesn't" (
   }
 }
 
+// A key whose numbers can be of any size.
+data Large { a: Int, b: Int, step: Int, is_endless: Bool }
+
+type FewLarge = List<Large> where it.size <= 6
+
+fn Large.key(self) -> Progression {
+  Progression(min(@a, @b), positive(@step), if @is_endless { none } else { max(@a, @b) })
+}
+
+fn is_accepted(map: RepeatingMap<Int>, start: Int, step: Int, end: Int?) -> Bool {
+  map.first_collision(Progression(start, step, end)) is none
+}
+
+// Returns the first of low, low + step and so on that insertion accepts. It can be found by
+// halving, since starting a step later only leaves a number out.
+fn first_accepted_in_phase(map: RepeatingMap<Int>, low: i128, step: Int, end: Int?) -> Int? {
+  if low > (end else top) { return none }
+  count = ((end else top) - low) / step + 1
+  var refused = i128(-1), accepted = count
+  while accepted - refused > 1 {
+    middle = (refused + accepted) / 2
+    if is_accepted(map, Int(low + middle * step), step, end) {
+      accepted = middle
+    } else {
+      refused = middle
+    }
+  }
+
+  if accepted == count { none } else { Int(low + accepted * step) }
+}
+
+// A step of up to 32 has all of its phases tried, which gives the exact answer. A larger one has
+// the first 32, the suggestion's own and its neighbors, and those of `others`.
+fn expect_earliest(map: RepeatingMap<Int>, step: Int, low: Int, end: Int?, others: [Int]) {
+  found = map.earliest_start(step, low, end) catch Overflow(overflow) {
+    expect end is none and overflow.number > top
+    none
+  }
+
+  near_found = List.filled_by(9, at => i128(found else top) - low - 4 + at)
+  distances = List.filled_by(32, at => i128(at)) + near_found + others.map(n => i128(n))
+  phases = Set.of(distances.map(distance => Int(distance.floor_mod(step))))
+  expect found
+    == phases.filter_map(phase => first_accepted_in_phase(map, i128(low) + phase, step, end)).min()
+}
+
+test "among several keys of any size, insertion accepts the start and none before it" (
+  keys: FewLarge,
+  step: Int,
+  low: Int,
+  end: Int?,
+  others: [Int; 4],
+) {
+  expect_earliest(map_of(keys.map(key => key.key())), positive(step), low, end, others)
+}
+
+// Generated large keys seldom fit together, or block only some starts. These share a huge unit.
+test "in crowded maps of huge keys, insertion accepts the start and none before it" (seed: u64) {
+  var rng = random.new(seed)
+  unit = (1 + rng.below(12)) << rng.below(50)
+  map = map_of(List.filled_by(12, _ => {
+    start = rng.below(top) - rng.below(top)
+    last = if rng.below(8) == 0 { none } else { some(start.saturating_add(rng.below(top))) }
+    Progression(start, unit * (1 + rng.below(12)), last)
+  }))
+
+  step = (1 + rng.below(32)) * if rng.below(2) == 0 { 1 } else { unit + rng.below(2) }
+  end = if rng.below(2) == 0 { some(rng.below(top)) } else { none }
+  expect_earliest(map, step, -rng.below(top), end, List.filled_by(8, _ => rng.below(step)))
+}
+
+test "moving a small map to either end of the Ints moves its earliest start with it" (
+  plains: List<Plain>,
+  step: NewStep,
+  low: Small,
+  end: Small?,
+) {
+  near_zero = map_of(plains.map(plain => plain.key()))
+  numbers =
+    near_zero.keys().flat_map(key => [key.start, key.last else key.start]) + [low, end else low]
+  shift = each(i128(top) - try numbers.max(), i128(bottom) - try numbers.min())
+  moved = map_of(near_zero.keys().map(key => {
+    Progression(Int(key.start + shift), key.step, key.last.map(last => Int(last + shift)))
+  }))
+
+  found = moved.earliest_start(step, Int(low + shift), end.map(n => Int(n + shift)))
+      .map(n => i128(n)) catch Overflow(overflow) {
+    some(overflow.number)
+  }
+
+  expect found == near_zero.earliest_start(step, low, end).map(start => start + shift)
+}
+
 // None of the tests below would finish if the search tried each start.
 
 test "keys that take everything between them leave no start" {
