@@ -6,7 +6,7 @@
 
 part proofs/footprint
 
-import ./modular { is_multiple, residue, residue_repeats, splits, whole_part }
+import ./modular { is_multiple, residue, residue_repeats }
 import ./progression { Integer, Progression, is_within }
 
 must only panic explicitly
@@ -152,6 +152,5 @@ fn Footprint.steps_for(self, distance: Int) -> Int {
   claim 0 <= result < @cycle
   claim result == @steps_to_land(distance)
 
-  proof reduced_product(distance / @spacing, @steps_per_spacing, @cycle)
   Int(i128((distance / @spacing).floor_mod(@cycle)) * @steps_per_spacing % @cycle)
 }

@@ -7,7 +7,7 @@
 part proofs/key_set
 
 import sorted { SortedMap }
-import ./modular { residue, residue_repeats, whole_part }
+import ./modular { residue, residue_repeats }
 import ./progression { Progression, are_apart }
 
 must only panic explicitly
@@ -74,6 +74,7 @@ pub fn KeySet.first_collision(self, key: Progression) -> Collision? {
 
   var earliest: Collision? = none, cursor: Slot = (1, 0, key.start)
   loop {
+    // What has been found is a real collision, and no key behind the cursor has an earlier one.
     invariant if earliest is some(found) {
       @holds(found.owner) and found.owner.covers(found.number) and key.covers(found.number)
     }

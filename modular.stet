@@ -5,13 +5,9 @@ part proofs/modular
 
 must only panic explicitly
 
-// The remainder that's never negative, and the quotient that goes with it.
+// The remainder that's never negative.
 pub spec fn residue(n: Int, divisor: Int) -> Int {
   if divisor < 1 { 0 } else if n % divisor < 0 { n % divisor + divisor } else { n % divisor }
-}
-
-pub spec fn whole_part(n: Int, divisor: Int) -> Int {
-  if divisor < 1 { 0 } else if n % divisor < 0 { n / divisor - 1 } else { n / divisor }
 }
 
 // Whether a hand that starts at `position`, on a dial with `size` marks, is on one of the marks

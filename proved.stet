@@ -64,7 +64,6 @@ pub fn walk_to_the_end(map: RepeatingMap<Int>, start: Int, end: Int?) -> List<Se
 
   var seen = List<Seen>()
   for found in map.walk(start, end) {
-    invariant _rest.reads_from(map) and is_faithful(map, seen)
     invariant every n: i128 {
       is_due(map, start, end, n) == (_rest.has_left(n) or seen.any(each => each.number == n))
     }

@@ -34,13 +34,7 @@ pub fn RepeatingMap.keys(self) -> List<Progression> {
   claim every at in 1..result.size { result[at - 1].start < result[at].start }
 
   keys = @values.keys().sorted_by(key => key.start)
-  prove every at in 1..keys.size { keys[at - 1].start != keys[at].start } by {
-    prove keys[at - 1] != keys[at]
-    prove @has_key(keys[at - 1]) and @has_key(keys[at])
-    prove are_apart(keys[at - 1], keys[at])
-    prove keys[at].covers(keys[at].start)
-  }
-
+  proof progression.starts_differ(keys)
   keys
 }
 

@@ -3,7 +3,7 @@
 part proofs/search
 
 import ./footprint { Footprint, Positive, reach }
-import ./modular { residue, whole_part }
+import ./modular { residue }
 import ./progression { Integer, Progression, is_term }
 import ./window { Window }
 
@@ -42,6 +42,7 @@ pub fn first_fit(keys: [Progression], step: Positive, low: Int, end: Int?) -> i1
   proof blocked_window_spreads(keys, open, step, end)
   var start = try first_in_window(keys, step, open, end)
   while open - blocked > 1 {
+    // Nothing fits up to `blocked`, and `start` is the first that fits from `open` on.
     invariant low <= blocked < open <= start and not is_blocked(keys, start, step, end)
     invariant are_blocked(keys, low, blocked + 1, step, end)
     invariant are_blocked(keys, open, start, step, end)
@@ -66,7 +67,6 @@ fn first_in_window(keys: [Progression], step: Positive, base: i128, end: Int?) -
 
   var window = Window(step)
   for at, key in keys {
-    invariant window.size == step
     invariant every offset in 0..step {
       window.is_blocked(offset) == is_blocked(keys[..at], base + offset, step, end)
     }

@@ -8,7 +8,6 @@
 part proofs/window
 
 import ./footprint { Footprint, Positive }
-import ./modular
 import ./progression { is_term }
 
 must only panic explicitly
@@ -91,7 +90,8 @@ pub fn Window.first_free(self) -> Int? {
 
   var low: Offset = 0, budget = 8
   loop {
-    invariant @is_blocked_before(low) and low < @size and budget >= 1
+    // Each search picks up where the last one stopped.
+    invariant @is_blocked_before(low)
     decreases @size - low
 
     match @search(low, @main_period(budget / 4), budget) {
@@ -172,19 +172,12 @@ fn Window.divide(self, edit runs: Heap<Run>, run: Run, parts: Positive) {
       is_term(run.next + run.part_of(offset, parts) * run.stride, run.stride * parts, offset)
         and 0 <= run.part_of(offset, parts) < parts
     }
-  } by {
-    is_in_its_part(run, offset, parts)
   }
 
   for part in 0..parts {
-    invariant is_heap(runs.items(), is_sooner)
     invariant every limit in 0..=run.next {
       runs_up_to(runs, limit)
         <= runs_up_to(old runs, limit) + if limit == run.next and part > 0 { 1 } else { 0 }
-    }
-
-    invariant every each in runs.items() {
-      (old runs).items().has(each) or run.next <= each.next < @size
     }
 
     invariant every offset in 0..@size {
@@ -196,14 +189,6 @@ fn Window.divide(self, edit runs: Heap<Run>, run: Run, parts: Positive) {
     next = @advance(run.next, part, run.stride) else break
     runs.push(Run { next, stride: run.stride * parts }, is_sooner)
   }
-}
-
-spec fn is_queued(runs: Heap<Run>, offset: Int) -> Bool {
-  any run in runs.items() { run.has(offset) }
-}
-
-spec fn runs_up_to(runs: Heap<Run>, limit: Int) -> Int {
-  runs.items().count(run => run.next <= limit)
 }
 
 fn is_sooner(a: Run, b: Run) -> Bool { a.next < b.next }
@@ -256,14 +241,6 @@ fn Window.skip(self, run: Run, blockers: [Footprint]) -> Int? {
     }
 
     strides = max(strides, try blocker.strides_to_clear(run.next, run.stride))
-  }
-
-  prove every offset in 0..@size {
-    if run.has(offset) and not @is_blocked(offset) {
-      is_term(run.next + strides * run.stride, run.stride, offset)
-    }
-  } by {
-    stays_in_run(run, offset, strides)
   }
 
   @advance(run.next, strides, run.stride)

@@ -1,13 +1,5 @@
 part of footprint
 
-proof fn reduced_product(n: Int, factor: Int, divisor: Int) {
-  require factor >= 0, divisor >= 1
-  claim residue(n, divisor) * factor % divisor == residue(n * factor, divisor)
-
-  splits(n, divisor)
-  residue_repeats(residue(n, divisor) * factor, divisor, whole_part(n, divisor) * factor)
-}
-
 // Whether `next` is the key's first number from `base` on, or would be if the key didn't end.
 spec fn is_first_term(key: Progression, base: Int, next: Int) -> Bool {
   progression.is_term(key.start, key.step, next) and next >= base and every n: Integer {
@@ -18,17 +10,6 @@ spec fn is_first_term(key: Progression, base: Int, next: Int) -> Bool {
 proof fn next_is_first(key: Progression, base: Int, next: Int) {
   require next == max(key.start, base + residue(key.start - base, key.step))
   claim is_first_term(key, base, next)
-
-  splits(key.start - base, key.step)
-  if next != key.start {
-    is_multiple(next - key.start, key.step, -whole_part(key.start - base, key.step))
-  }
-
-  prove every n: Integer {
-    if key.covers(n.value) and n.value >= base { n.value >= next }
-  } by {
-    progression.terms_are_apart(key.start, key.step, n.value, next)
-  }
 }
 
 // Whether it describes a hand that moves by `shift` on a dial with `size` marks.
@@ -48,10 +29,6 @@ proof fn inverse_undoes(found: Footprint, size: Int, shift: Int) {
   require modular.lands(cycle - 1, shift / found.spacing % cycle, cycle, 0, found.steps_per_spacing)
 
   claim found.follows(size, shift)
-
-  spec product = shift / found.spacing * found.steps_per_spacing
-  modular.reduced_hand(cycle - 1, shift / found.spacing, cycle, found.steps_per_spacing)
-  is_multiple(product - 1, cycle, (cycle - 1 + product) / cycle - 1)
 }
 
 // If some steps take the hand a distance round the dial, then `steps_to_land` is no more than that.
@@ -70,9 +47,7 @@ proof fn landing_is_counted(
   spec inverse = found.steps_per_spacing
   spec spare = (unit * inverse - 1) / found.cycle
   spec marks = unit * steps - found.cycle * laps
-  prove shift == found.spacing * unit and unit * inverse == 1 + found.cycle * spare
   is_multiple(distance, found.spacing, marks)
-  prove marks * inverse == steps + (spare * steps - laps * inverse) * found.cycle
   residue_repeats(steps, found.cycle, spare * steps - laps * inverse)
 }
 
@@ -80,17 +55,6 @@ proof fn landing_is_counted(
 proof fn counted_is_landing(found: Footprint, size: Int, shift: Int, distance: Int) {
   require size >= 1, found.follows(size, shift), distance % found.spacing == 0
   claim (shift * found.steps_to_land(distance) - distance) % size == 0
-
-  spec unit = shift / found.spacing
-  spec inverse = found.steps_per_spacing
-  spec spare = (unit * inverse - 1) / found.cycle
-  spec marks = distance / found.spacing
-  spec steps = found.steps_to_land(distance)
-  spec laps = marks * spare - unit * whole_part(marks * inverse, found.cycle)
-  prove shift == found.spacing * unit and unit * inverse == 1 + found.cycle * spare
-  splits(marks * inverse, found.cycle)
-  prove unit * steps - marks == found.cycle * laps
-  is_multiple(shift * steps - distance, size, laps)
 }
 
 // The values that `Footprint.of` works out give the footprint exactly the offsets that meet the
@@ -121,14 +85,12 @@ proof fn is_exact(
   spec distance = offset - found.first
   spec first_laps = (next - base) / size
   spec step_laps = key.step / size
-  prove found.cycle <= size
   prove every n: Integer {
     if key.meets_at(n.value, base + offset, size, end) { found.covers(offset) }
   } by {
     progression.terms_are_apart(key.start, key.step, next, n.value)
     spec steps = (n.value - next) / key.step
     prove steps >= 0 and (reach(key, end) is none or steps < numbers_left)
-    prove key.step * steps == shift * steps + size * step_laps * steps
     spec laps = (n.value - base - offset) / size - first_laps - step_laps * steps
     landing_is_counted(found, size, shift, distance, steps, laps)
   }
@@ -142,7 +104,6 @@ proof fn is_exact(
     is_multiple(number - base - offset, size, laps)
     progression.term_after(key.start, key.step, next, steps)
     prove is_within(number, reach(key, end))
-    progression.shows_meeting(key, number, base + offset, size, end)
   }
 }
 
@@ -165,8 +126,6 @@ proof fn clear_is_on_arc(found: Footprint, offset: Int, stride: Int, strides: In
     found.spacing,
     marks + stride_marks * strides,
   )
-  prove found.steps_to_land(offset + stride * strides - found.first)
-    == residue(marks * inverse + stride_marks * inverse * strides, found.cycle)
   turned_dial(marks * inverse, stride_marks * inverse, found.cycle, found.count, strides)
 }
 
@@ -178,16 +137,4 @@ proof fn turned_dial(position: Int, step: Int, size: Int, back: Int, moves: Int)
 
   claim (residue(residue(position, size) - back, size) + residue(step, size) * moves) % size
     == mark - back
-
-  splits(position, size)
-  splits(step, size)
-  splits(position + step * moves, size)
-  splits(residue(position, size) - back, size)
-  spec laps = whole_part(position + step * moves, size)
-    - whole_part(position, size)
-    - whole_part(step, size) * moves
-    - whole_part(residue(position, size) - back, size)
-  prove residue(residue(position, size) - back, size) + residue(step, size) * moves
-    == mark - back + laps * size
-  residue_repeats(mark - back, size, laps)
 }

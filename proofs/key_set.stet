@@ -8,6 +8,10 @@ proof fn term_remainder(start: Int, step: Int, term: Int, divisor: Int) {
   residue_repeats(start, divisor, step / divisor * ((term - start) / step))
 }
 
+spec fn whole_part(n: Int, divisor: Int) -> Int {
+  if divisor < 1 { 0 } else if n % divisor < 0 { n / divisor - 1 } else { n / divisor }
+}
+
 // Two numbers with the same remainder are whole steps apart.
 proof fn same_residue_is_term(start: Int, step: Int, n: Int) {
   require step >= 1, start <= n, residue(start, step) == residue(n, step)

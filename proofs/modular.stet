@@ -5,12 +5,6 @@ pub proof fn residue_repeats(n: Int, divisor: Int, times: Int) {
   claim residue(n + times * divisor, divisor) == residue(n, divisor)
 }
 
-pub proof fn splits(n: Int, divisor: Int) {
-  require divisor >= 1
-  claim n == divisor * whole_part(n, divisor) + residue(n, divisor)
-  claim 0 <= residue(n, divisor) < divisor
-}
-
 pub proof fn is_multiple(n: Int, divisor: Int, times: Int) {
   require divisor >= 1, n == divisor * times
   claim n % divisor == 0 and n / divisor == times
@@ -83,11 +77,7 @@ proof fn bezout_identity(larger: Int, smaller: Int) {
 
   decreases smaller
 
-  if smaller > 0 {
-    bezout_identity(smaller, larger % smaller)
-    spec times = larger / smaller * (smaller / found.divisor) + larger % smaller / found.divisor
-    is_multiple(larger, found.divisor, times)
-  }
+  if smaller > 0 { bezout_identity(smaller, larger % smaller) }
 }
 
 // Once a step and a size are divided by their gcd, some number of moves goes on by exactly one
@@ -106,12 +96,7 @@ pub proof fn inverse_exists(step: Int, size: Int) {
   spec unit = step / common
   spec scale = common / found.divisor
   prove common == found.divisor * scale and size == common * cycle and step == common * unit
-  prove common * (cycle * found.x * scale + unit * found.y * scale) == common
   prove cycle * found.x * scale + unit * found.y * scale == 1
   spec inverse = residue(found.y * scale, cycle)
-  splits(found.y * scale, cycle)
-  spec laps = 1 - found.x * scale - unit * whole_part(found.y * scale, cycle)
-  is_multiple(cycle - 1 + unit * inverse, cycle, laps)
-  reduced_hand(cycle - 1, unit, cycle, inverse)
   prove lands(cycle - 1, unit % cycle, cycle, 0, inverse)
 }

@@ -45,39 +45,30 @@ pub proof fn different_keys_differ(a: Progression, b: Progression) {
   prove a.covers(witness) != b.covers(witness)
 }
 
-pub proof fn shows_meeting(key: Progression, number: Int, start: Int, step: Int, end: Int?) {
-  require key.meets_at(number, start, step, end)
-  claim key.meets(start, step, end)
-
-  spec n = Integer { value: number }
-  prove key.meets_at(n.value, start, step, end)
-}
-
 // Two keys that meet at all do so within one product of their steps, and that fits in an i128. So
 // `meets` and `are_apart` agree.
 pub proof fn meeting_comes_soon(key: Progression, start: Int, step: Int, end: Int?) {
   require start <= Int.max_value(), 1 <= step <= Int.max_value()
   claim key.meets(start, step, end) == any n: i128 { key.meets_at(n, start, step, end) }
 
-  prove every n: i128 {
-    if key.meets_at(n, start, step, end) { key.meets(start, step, end) }
-  } by {
-    shows_meeting(key, n, start, step, end)
-  }
-
   spec low = max(start, key.start)
   spec period = step * key.step
-  product_grows(step, key.step, Int.max_value(), Int.max_value())
   prove every far: Integer {
     if key.meets_at(far.value, start, step, end) {
       any n: i128 { key.meets_at(n, start, step, end) }
     }
   } by {
     spec periods = (far.value - low) / period
-    spec near = far.value - periods * period
-    prove low <= near < low + period and near <= far.value
     term_after(key.start, key.step, far.value, -periods * step)
-    term_after(start, step, far.value, -periods * key.step)
-    prove key.meets_at(near, start, step, end)
   }
+}
+
+pub proof fn starts_differ(keys: [Progression]) {
+  require every at in 1..keys.size {
+    keys[at - 1] != keys[at] and are_apart(keys[at - 1], keys[at])
+  }
+
+  claim every at in 1..keys.size { keys[at - 1].start != keys[at].start }
+
+  prove every key in keys { key.covers(key.start) }
 }

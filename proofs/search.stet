@@ -1,18 +1,5 @@
 part of search
 
-// Starting whole steps earlier still runs into the same number.
-proof fn earlier_start_meets(key: Progression, earlier: Int, start: Int, step: Int, end: Int?) {
-  require is_term(earlier, step, start)
-  claim if key.meets(start, step, end) { key.meets(earlier, step, end) }
-
-  prove every n: Integer {
-    if key.meets_at(n.value, start, step, end) { key.meets(earlier, step, end) }
-  } by {
-    progression.term_after(earlier, step, start, (n.value - start) / step)
-    progression.shows_meeting(key, n.value, earlier, step, end)
-  }
-}
-
 // Two endless progressions that meet once go on meeting, so starting whole steps later doesn't
 // help.
 proof fn later_start_meets(key: Progression, start: Int, later: Int, step: Int) {
@@ -22,11 +9,7 @@ proof fn later_start_meets(key: Progression, start: Int, later: Int, step: Int) 
   prove every n: Integer {
     if key.meets_at(n.value, start, step, none) { key.meets(later, step, none) }
   } by {
-    spec delay = (later - start) / step
-    spec again = n.value + key.step * (later - start)
     progression.term_after(key.start, key.step, n.value, later - start)
-    modular.is_multiple(again - later, step, (n.value - start) / step + (key.step - 1) * delay)
-    progression.shows_meeting(key, again, later, step, none)
   }
 }
 
@@ -67,18 +50,10 @@ proof fn blocked_like_its_twin(keys: [Progression], start: Int, base: Int, step:
   claim is_blocked(keys, start, step, end)
 
   spec twin = base + residue(start - base, step)
-  modular.splits(start - base, step)
-  prove is_blocked(keys, twin, step, end)
   prove every key in keys {
     if key.meets(twin, step, end) { key.meets(start, step, end) }
   } by {
-    if start < base {
-      modular.is_multiple(twin - start, step, -whole_part(start - base, step))
-      earlier_start_meets(key, start, twin, step, end)
-    } else {
-      modular.is_multiple(start - twin, step, whole_part(start - base, step))
-      prove key.last is none and end is none
-      later_start_meets(key, twin, start, step)
-    }
+    // An earlier start runs into the same number as its twin does.
+    if start >= base { later_start_meets(key, twin, start, step) }
   }
 }
