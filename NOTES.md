@@ -17,6 +17,7 @@
 5. Looking a number up finds its owner, and a walk gives each occupied number once, in order.
 6. A suggested start fits, and no earlier one does.
 7. Overflow is reported. No number wraps around, or is silently dropped.
+8. Two keys are equal exactly when they cover the same numbers.
 
 ## Other rules
 - Cutting out a key's only number removes the key, and drops its value.

@@ -63,19 +63,33 @@ These times are from bench/main.stet.
   block the starts in turn, or if keys with billions of numbers only just cover a huge step.
 
 ## What's proved
-The map's proofs are checked with Int values.
 - No number has two owners, and `owner` and `get` find the one that it has.
+- Two keys are equal exactly when they cover the same numbers, counting those past the largest Int.
 - An insertion is refused exactly when it would share a number. The refusal names the first such
   number and its owner, and changes nothing. Inserting or removing a key leaves the others alone.
 - Two keys' first shared number is exact, even past the largest Int. It's found by a recursion
-  that's at most 128 levels deep.
-- A cut frees just that number. A division deals out exactly the key's numbers, in turn. Every
-  other Int keeps its value. With valid arguments, they fail only if a part can't be written in Ints.
+  that's at most 128 levels deep, and the map's search for a collision always ends.
+- A cut frees just that number. It returns the part before and then the part after, leaving out one
+  that would be empty. A division deals out exactly the key's numbers, in turn.
+- After either, the parts that were returned replace the key, each with its value, and every other
+  key is left alone. Cutting a free number, or dividing a key that isn't there, returns none and
+  changes nothing. With valid arguments, they fail only if a part can't be written in Ints.
+- A walk gives each occupied Int in its range once, in ascending order, with the key that owns it and
+  that key's value. It then fails if, and only if, the range has an occupied number past the
+  largest Int.
+- `insert` accepts the start that `earliest_start` suggests, and refuses every earlier one from
+  `not_before` on. None means that no start would ever fit, and an `Overflow` names the earliest,
+  which is past the largest Int. The search always ends, and can't panic unless the stack runs out.
+- `keys` lists each key once, in the order of their starts, and `size` counts them.
 - No arithmetic overflows unreported.
-- The merge behind `walk` starts with each occupied Int in its range, once, and always gives the
-  least that's left. Attaching the key and its value is only tested.
+
+**Where the proofs stop.** The map's proofs are checked with Int values. They don't say how long a
+call takes, or cover running out of memory. Apart from `earliest_start` and a walk's `next`, they're
+about calls that don't panic. The one `panic` that's left is a check, in each cut and division, that
+the key being replaced is still in the map.
 
 ## What's only tested
-- That `earliest_start` fits and is the earliest. It's compared with trying every start in small
-  and crowded maps, and with known answers near the limits of an Int.
-- `keys`, `size`, edits in place, and the messages.
+- Speed: that a distant collision is found at once, and that `earliest_start` skips long blocked
+  stretches. The tests have cases that would never finish otherwise.
+- Values other than Ints, edits in place, the defaults of optional arguments, and the messages.
+- Which `Invalid` a bad key gets, and which number a division's `Overflow` names.
