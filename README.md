@@ -81,7 +81,8 @@ These times are from bench/main.stet.
   `not_before` on. None means that no start would ever fit, and an `Overflow` names the earliest,
   which is past the largest Int. The search always ends, and can't panic unless the stack runs out.
 - `keys` lists each key once, in the order of their starts, and `size` counts them.
-- No arithmetic overflows unreported.
+- No arithmetic overflows unreported. A cut's or a division's `Overflow` names a start or a step
+  that a part would have needed, and a bad key or count of parts gets the `Invalid` that says why.
 
 **Where the proofs stop.** The map's proofs are checked with Int values. They don't say how long a
 call takes, or cover running out of memory. Apart from `earliest_start` and a walk's `next`, they're
@@ -92,4 +93,3 @@ the key being replaced is still in the map.
 - Speed: that a distant collision is found at once, and that `earliest_start` skips long blocked
   stretches. The tests have cases that would never finish otherwise.
 - Values other than Ints, edits in place, the defaults of optional arguments, and the messages.
-- Which `Invalid` a bad key gets, and which number a division's `Overflow` names.

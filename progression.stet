@@ -85,6 +85,10 @@ pub spec fn Progression.deals(self, number: Int, part: Int, parts: Int) -> Bool 
 // The end is included, and needn't be one of the progression's numbers.
 pub fn Progression.new(start: Int, step: Int, end: Int? = none) -> Progression fails Invalid {
   claim fails == (step < 1 or not is_within(start, end))
+  claim if fails reason {
+    reason == if step < 1 { :step_not_positive } else { :ends_before_start }
+  }
+
   claim if succeeds {
     every n: i128 {
       result.covers(n) == (is_term(start, step, n) and is_within(n, end))
@@ -216,6 +220,11 @@ pub fn Progression.divide(self, parts: Int) -> List<Progression> fails Invalid |
       or (last_start > Int.max_value() and @last is none))
   claim (fails Invalid.parts_not_positive) == (parts < 1)
   claim if fails and parts >= 1 { fails Overflow }
+  claim if fails Overflow(overflow) {
+    overflow.number > Int.max_value()
+      and (overflow.number == wide_step or (overflow.number == last_start and @last is none))
+  }
+
   claim if succeeds {
     result.size <= parts and every part, piece in result { @is_part(piece, part, parts) }
   }

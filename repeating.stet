@@ -99,6 +99,10 @@ pub fn RepeatingMap.cut<V: Owned + Copy>(edit self, number: Int) -> ignorable Li
     == ((old self).owner(number) is some(key)
       and key.last is none
       and number + key.step > Int.max_value())
+  claim if fails overflow {
+    (old self).owner(number) is some(key) and overflow.number == number + key.step
+  }
+
   claim if fails { identical(self, old self) } else { @get(number) is none }
   claim if (old self).owner(number) is none {
     succeeds and result is none and identical(self, old self)
@@ -126,6 +130,11 @@ pub fn RepeatingMap.divide<V: Owned + Copy>(
   parts: Int,
 ) -> ignorable List<Progression>? fails Invalid | Overflow {
   claim fails == ((old self).has_key(key) and key.divide(parts) fails)
+  claim if fails Invalid(reason) { parts < 1 and reason == :parts_not_positive }
+  claim if fails Overflow(overflow) {
+    key.divide(parts) fails Overflow(cause) and overflow == cause
+  }
+
   claim if fails { identical(self, old self) }
   claim if not (old self).has_key(key) { succeeds and result is none and identical(self, old self) }
   claim if (old self).has_key(key) and key.divide(parts) returns pieces {
