@@ -79,15 +79,17 @@ These times are from bench/main.stet.
   largest Int.
 - `insert` accepts the start that `earliest_start` suggests, and refuses every earlier one from
   `not_before` on. None means that no start would ever fit, and an `Overflow` names the earliest,
-  which is past the largest Int. The search always ends, and can't panic unless the stack runs out.
+  which is past the largest Int. The search always ends.
 - `keys` lists each key once, in the order of their starts, and `size` counts them.
 - No arithmetic overflows unreported. A cut's or a division's `Overflow` names a start or a step
   that a part would have needed, and a bad key or count of parts gets the `Invalid` that says why.
+- `owner`, `first_collision`, `earliest_start`, `keys`, `remove` and a walk can't panic unless
+  the stack runs out. Nor can a key's own `without` and `divide`.
 
 **Where the proofs stop.** The map's proofs are checked with Int values. They don't say how long a
-call takes, or cover running out of memory. Apart from `earliest_start` and a walk's `next`, they're
-about calls that don't panic. The one `panic` that's left is a check, in each cut and division, that
-the key being replaced is still in the map.
+call takes, or cover running out of memory. For the map's `insert`, `cut` and `divide`, they're about
+calls that don't panic. Those have two panics left: the index stops at 2^48 keys, and a cut or a
+division checks that the key being replaced is still in the map.
 
 ## What's only tested
 - Speed: that a distant collision is found at once, and that `earliest_start` skips long blocked

@@ -185,6 +185,8 @@ pub fn Progression.without(self, number: Int) -> List<Progression> fails Overflo
       and every n: i128 { any_covers(result, n) == (@covers(n) and n != number) }
   }
 
+  claim never panics
+
   if not @has(number) { return [self] }
   var pieces = List<Progression>()
   if number > @start { pieces.push(spanning(@start, @step, number - 1)) }
@@ -232,6 +234,9 @@ pub fn Progression.divide(self, parts: Int) -> List<Progression> fails Invalid |
   claim if succeeds {
     are_all_apart(result) and every n: i128 { any_covers(result, n) == @covers(n) }
   }
+
+  claim terminates
+  claim never panics
 
   if parts < 1 { fail Invalid.parts_not_positive }
 

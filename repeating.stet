@@ -32,6 +32,7 @@ pub fn RepeatingMap.size(self) -> Size { @values.size }
 pub fn RepeatingMap.keys(self) -> List<Progression> {
   claim result.size == @size() and every key: Progression { result.has(key) == @has_key(key) }
   claim every at in 1..result.size { result[at - 1].start < result[at].start }
+  claim never panics
 
   keys = @values.keys().sorted_by(key => key.start)
   proof progression.starts_differ(keys)
@@ -47,6 +48,9 @@ pub fn RepeatingMap.value_of(self, key: Progression) -> edit V? { @values.get(ke
 pub fn RepeatingMap.owner(self, number: Int) -> Progression? {
   claim every key: Progression { (result == key) == (@has_key(key) and key.covers(number)) }
 
+  // The package's one recursion is `first_landing`, which is at most 128 levels deep.
+  claim never panics except ["deep recursion"]
+
   @index.first_collision(Progression.single(number))?.owner
 }
 
@@ -58,6 +62,7 @@ pub fn RepeatingMap.get(self, number: Int) -> edit V? { @values.get(try @owner(n
 pub fn RepeatingMap.first_collision(self, key: Progression) -> Collision? {
   claim if result is some(found) { @is_first_collision(key, found) } else { @fits(key) }
   claim terminates
+  claim never panics except ["deep recursion"]
 
   @index.first_collision(key)
 }
@@ -85,6 +90,8 @@ pub fn RepeatingMap.remove(edit self, key: Progression) -> V? {
   claim every other: Progression {
     other == key or identical(@value_of(other), (old self).value_of(other))
   }
+
+  claim never panics
 
   if not @has_key(key) { return none }
   @index.remove(key)
@@ -184,8 +191,6 @@ pub fn RepeatingMap.earliest_start(self, step: Int, not_before: Int = 0, end: In
   }
 
   claim terminates
-
-  // The one recursion is `first_landing`, which is at most 128 levels deep.
   claim never panics except ["deep recursion"]
 
   stride = Positive.of(step) else fail Invalid.step_not_positive
@@ -210,6 +215,8 @@ pub fn RepeatingMap.walk(self, start: Int = Int.min_value(), end: Int? = none) -
   claim every n: i128 {
     result.has_left(n) == (@is_occupied(n) and start <= n and is_within(n, end))
   }
+
+  claim never panics
 
   var numbers = Merge(end)
   for key, _ in @values {
