@@ -228,3 +228,8 @@ test "a minor key doesn't slow the search past a divided one" {
   start = try map_of([minor, major]).earliest_start(312_538_337)
   expect map_of(major.divide(4) + [minor]).earliest_start(312_538_337) == start
 }
+
+test "a start is found after years of bookings that follow one another" {
+  map = map_of(List.filled_by(50_000, n => Progression(1800 * n, 1, end: 1800 * n + 1799)))
+  expect map.earliest_start(365 * 86_400) == 1800 * 50_000
+}
