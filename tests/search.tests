@@ -233,3 +233,20 @@ test "a start is found after years of bookings that follow one another" {
   map = map_of(List.filled_by(50_000, n => Progression(1800 * n, 1, end: 1800 * n + 1799)))
   expect map.earliest_start(365 * 86_400) == 1800 * 50_000
 }
+
+// Each piece blocks a few starts in its turn, so this never finishes if the search goes through
+// all of the pieces at each one.
+test "chopping a key into tens of thousands of pieces leaves its earliest start in reach" {
+  step = each(1, 3)
+  shortest = each(1, 2)
+  var rng = random.new(1), pieces = List<Progression>(), next = 0
+  for _ in 0..30_000 {
+    count = shortest + rng.below(4)
+    pieces.push(Progression(next, step, end: next + step * (count - 1)))
+    next += step * count
+  }
+
+  rng.shuffle(edit pieces)
+  other_phases = List.filled_by(step - 1, at => Progression(at + 1, step))
+  expect map_of(pieces + other_phases).earliest_start(step * each(100_003, huge)) == next
+}
