@@ -1,0 +1,102 @@
+// A dial on which some arcs are blocked, and how soon a hand that moves round it can get clear.
+
+import ./modular { residue }
+
+must only panic explicitly
+
+type Mark = Int where it >= 0
+
+// The marks from `first` to `last` inclusive. If `last` is the smaller, they go round past 0.
+pub data Arc { first: Mark, last: Mark }
+
+pub spec fn Arc.has(self, mark: Int) -> Bool {
+  if @last < @first { mark >= @first or mark <= @last } else { @first <= mark <= @last }
+}
+
+fn Arc.wraps(self) -> Bool { @last < @first }
+
+// It keeps the arcs that aren't blocked, in order. They're frozen since a search copies the dial at
+// each offset that it tries.
+pub type Dial { pub readonly size: Int, gaps: Frozen<List<Arc>> }
+  claim every gap in @gaps.value { gap.first <= gap.last < @size }
+  claim every j in 0..@gaps.size {
+    every i in 0..j { @gaps.value[i].last < @gaps.value[j].first }
+  }
+
+pub spec fn Dial.is_clear(self, mark: Int) -> Bool {
+  any gap in @gaps.value { gap.has(mark) }
+}
+
+// The blocked arcs may overlap, and be in any order.
+pub fn Dial.new(size: Int, blocked: [Arc]) -> Dial {
+  proved require every arc in blocked { arc.first < size and arc.last < size }
+  claim result.size == size
+  claim every mark in 0..size {
+    result.is_clear(mark) != any arc in blocked { arc.has(mark) }
+  }
+
+  in_order = blocked.sorted_by(arc => arc.first)
+  wrapped = blocked.map(arc => if arc.wraps() { arc.last + 1 } else { 0 }).max() else 0
+  var gaps = List<Arc>(), next = wrapped
+  for at, arc in in_order {
+    // The marks before `next` are settled, and no arc so far blocks a later one.
+    invariant wrapped <= next and every gap in gaps { gap.first <= gap.last < min(next, size) }
+    invariant every mark in 0..next {
+      (any gap in gaps { gap.has(mark) }) != any each in in_order { each.has(mark) }
+    }
+
+    invariant every each in in_order[..at] {
+      if each.wraps() { size <= next } else { each.last < next }
+    }
+
+    if next < arc.first { gaps.push(Arc { first: next, last: arc.first - 1 }) }
+    next = max(next, if arc.wraps() { size } else { arc.last + 1 })
+  }
+
+  if next < size { gaps.push(Arc { first: next, last: size - 1 }) }
+  Dial { size, gaps: Frozen.of(gaps) }
+}
+
+pub fn Dial.blocks(self, mark: Int) -> Bool {
+  claim result != @is_clear(mark)
+
+  gap = @gaps.get(@gaps_before(mark)) else return true
+  mark < gap.first
+}
+
+// Returns how many moves it takes a hand to leave the blocked stretch that it's in, or none if it
+// never does.
+pub fn Dial.moves_to_leave(self, position: Int, step: Int) -> Int? {
+  proved require 0 <= position < @size, 0 <= step < @size
+  claim every moves: Int {
+    if moves >= 0 and @is_clear((position + step * moves) % @size) {
+      result is some(fewest) and fewest <= moves
+    }
+  }
+
+  at = @gaps_before(position)
+  ahead = try (@gaps.get(at) else @gaps.first())
+  behind = try (@gaps.get(at - 1) else @gaps.last())
+  @moves_to(Arc { first: ahead.first, last: behind.last }, position, step)
+}
+
+fn Dial.gaps_before(self, mark: Int) -> Int {
+  claim 0 <= result <= @gaps.size
+  claim every at, gap in @gaps.value { (at < result) == (gap.last < mark) }
+
+  @gaps.partition_point(gap => gap.last < mark)
+}
+
+fn Dial.moves_to(self, arc: Arc, position: Int, step: Int) -> Int? {
+  proved require 0 <= position < @size, 0 <= step < @size, arc.first < @size, arc.last < @size
+  claim every moves: Int {
+    if moves >= 0 and arc.has((position + step * moves) % @size) {
+      result is some(fewest) and fewest <= moves
+    }
+  }
+
+  // Turning the dial makes the arc start at 0.
+  turned = (position - arc.first).floor_mod(@size)
+  last = (arc.last - arc.first).floor_mod(@size)
+  modular.first_landing(turned, step, @size, last)
+}
