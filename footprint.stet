@@ -6,6 +6,7 @@
 
 part proofs/footprint
 
+import ./dial { Arc }
 import ./modular { is_multiple, residue, residue_repeats }
 import ./progression { Integer, Progression, is_within }
 
@@ -16,8 +17,8 @@ pub type Positive = Int where it >= 1
 // The key's numbers land `spacing` apart, on `cycle` offsets in all before they repeat. They start
 // at `first` and block `count` of those, which is all of them if the key lasts long enough.
 pub type Footprint {
-  pub readonly first: Int,
-  pub readonly spacing: Positive,
+  first: Int,
+  spacing: Positive,
   // If an offset is blocked, then the one that's this much further on usually is too.
   pub readonly period: Positive,
   pub readonly count: Positive,
@@ -106,51 +107,52 @@ pub fn reach(key: Progression, end: Int?) -> Int? {
   min(last, end else last)
 }
 
-// Whether it blocks every offset that's a multiple of `spacing` from its first.
-pub fn Footprint.is_full(self) -> Bool {
-  claim if result {
-    every offset: Int { @covers(offset) == ((offset - @first) % @spacing == 0) }
-  }
+// The offsets that a key would land on if it never ended, numbered as the marks of a smaller dial
+// in the order that it lands on them. Keys with the same step and remainder share a track, and each
+// one's footprint is an arc of it.
+pub data Track { spacing: Positive, remainder: Int, cycle: Positive, steps_per_spacing: Int }
+  where 0 <= steps_per_spacing
 
-  @count == @cycle
+pub spec fn Track.has(self, offset: Int) -> Bool { offset % @spacing == @remainder }
+
+pub spec fn Track.mark_at(self, offset: Int) -> Int {
+  offset / @spacing * @steps_per_spacing % @cycle
 }
 
-pub fn Footprint.blocks(self, offset: Int) -> Bool {
+pub fn Track.mark(self, offset: Int) -> Int {
   require offset >= 0
-  claim result == @covers(offset)
+  claim result == @mark_at(offset) and 0 <= result < @cycle
 
-  (offset - @first) % @spacing == 0 and @steps_for(offset - @first) < @count
+  Int(i128(offset / @spacing) * @steps_per_spacing % @cycle)
 }
 
-// Returns how many strides it takes to get from a blocked offset to one that this key doesn't
-// block, or none if it blocks them all.
-pub fn Footprint.strides_to_clear(self, offset: Int, stride: Positive) -> Int? {
-  require offset >= 0
-  claim every strides: Int {
-    if @covers(offset) and strides >= 0 and not @covers(offset + stride * strides) {
-      result is some(fewest) and fewest <= strides
-    }
+pub fn Footprint.track(self) -> Track {
+  Track {
+    spacing: @spacing,
+    remainder: @first % @spacing,
+    cycle: @cycle,
+    steps_per_spacing: @steps_per_spacing,
+  }
+}
+
+// The marks of its track that it blocks.
+pub fn Footprint.arc(self) -> Arc {
+  claim result.first < @cycle and result.last < @cycle
+  claim every offset: Int {
+    if offset >= 0 { @is_arc_at(result, offset) }
   }
 
-  if stride % @spacing != 0 { return 1 }
-  prove every strides: Int {
-    if @covers(offset) and strides >= 0 and not @covers(offset + stride * strides) {
-      @count < @cycle and @lands_clear(offset, stride, strides)
-    }
+  first = @track().mark(@first)
+  arc = Arc { first, last: Int((i128(first) + @count - 1) % @cycle) }
+  prove every offset: Int {
+    if offset >= 0 { @is_arc_at(arc, offset) }
   } by {
-    clear_is_on_arc(self, offset, stride, strides)
+    arc_is_exact(self, arc, offset)
   }
 
-  if @is_full() { return none }
-
-  // In the order that the key would reach them, the offsets that it spares are one arc of a dial.
-  position = (@steps_for(offset - @first) - @count).floor_mod(@cycle)
-  modular.first_landing(position, @steps_for(stride), @cycle, @cycle - @count - 1)
+  arc
 }
 
-fn Footprint.steps_for(self, distance: Int) -> Int {
-  claim 0 <= result < @cycle
-  claim result == @steps_to_land(distance)
-
-  Int(i128((distance / @spacing).floor_mod(@cycle)) * @steps_per_spacing % @cycle)
+pub spec fn Footprint.is_arc_at(self, arc: Arc, offset: Int) -> Bool {
+  @covers(offset) == (@track().has(offset) and arc.has(@track().mark_at(offset)))
 }

@@ -65,15 +65,7 @@ fn first_in_window(keys: [Progression], step: Positive, base: i128, end: Int?) -
   claim are_blocked(keys, base, result else (base + step), step, end)
   claim if result is some(start) { start >= base and not is_blocked(keys, start, step, end) }
 
-  var window = Window(step)
-  for at, key in keys {
-    invariant every offset in 0..step {
-      window.is_blocked(offset) == is_blocked(keys[..at], base + offset, step, end)
-    }
-
-    if Footprint.of(key, base, end, step) is some(blocked) { window.add(blocked) }
-  }
-
+  window = Window(step, keys.filter_map(key => Footprint.of(key, base, end, step)))
   prove every start in base..base + step {
     window.is_blocked(start - base) == is_blocked(keys, start, step, end)
   }

@@ -1,13 +1,14 @@
 // Finds the first offset in a window of starts that no key's footprint blocks.
 //
 // Trying each offset would do, but a window can be 2^63 wide. So the search keeps the offsets that
-// are left as progressions, called runs, and skips along a run for as long as one key blocks it.
-// Keys that only block a run between them can't be skipped like that, so the run is divided into
-// interleaved ones that each key blocks alone. When and how it's divided only affects the speed.
+// are left as progressions, called runs, and skips along a run for as long as one overlay blocks
+// it. Overlays that only block a run between them can't be skipped like that, so the run is divided
+// into interleaved ones that each blocks alone. When and how it's divided only affects the speed.
 
 part proofs/window
 
 import ./footprint { Footprint, Positive }
+import ./overlay { Overlay }
 import ./progression { is_term }
 
 must only panic explicitly
@@ -15,14 +16,14 @@ must only panic explicitly
 pub type Window {
   pub readonly size: Positive,
   // Filed by their spacing, and then by their remainder.
-  footprints: Map<Positive, Map<Int, List<Footprint>>>,
+  overlays: Map<Positive, Map<Int, List<Overlay>>>,
   // Roughly how many offsets are blocked by the footprints that have each period.
   coverage: Map<Positive, Int>,
 }
-  claim every spacing, by_remainder in @footprints {
+  claim every spacing, by_remainder in @overlays {
     every remainder, alike in by_remainder {
       every each in alike {
-        each.spacing == spacing and each.first % spacing == remainder
+        each.track.spacing == spacing and each.track.remainder == remainder
       }
     }
   }
@@ -36,12 +37,12 @@ data Run { next: Offset, stride: Positive, tries: Int = 0 } where 0 <= tries <= 
 spec fn Run.has(self, offset: Int) -> Bool { is_term(@next, @stride, offset) }
 
 pub spec fn Window.is_blocked(self, offset: Int) -> Bool {
-  any each: Footprint { @holds(each) and each.covers(offset) }
+  any each: Overlay { @holds(each) and each.covers(offset) }
 }
 
-spec fn Window.holds(self, wanted: Footprint) -> Bool {
-  @footprints.get(wanted.spacing) is some(by_remainder)
-    and by_remainder.get(wanted.first % wanted.spacing) is some(alike)
+spec fn Window.holds(self, wanted: Overlay) -> Bool {
+  @overlays.get(wanted.track.spacing) is some(by_remainder)
+    and by_remainder.get(wanted.track.remainder) is some(alike)
     and alike.has(wanted)
 }
 
@@ -49,37 +50,44 @@ pub spec fn Window.is_blocked_before(self, limit: Int) -> Bool {
   every offset in 0..limit { @is_blocked(offset) }
 }
 
-pub fn Window.new(size: Positive) -> Window {
-  claim result.size == size and every offset in 0..size { not result.is_blocked(offset) }
+pub fn Window.new(size: Positive, footprints: [Footprint]) -> Window {
+  claim result.size == size
+  claim every offset in 0..size {
+    result.is_blocked(offset) == any each in footprints { each.covers(offset) }
+  }
 
-  Window { size, footprints: Map(), coverage: Map() }
+  var window = Window { size, overlays: Map(), coverage: Map() }
+  by_track = footprints.group_by(each => each.track())
+  for track, alike in by_track {
+    invariant window.size == size
+    invariant every offset in 0..size {
+      window.is_blocked(offset)
+        == any each in footprints { each.covers(offset) and not _rest.has(each.track()) }
+    }
+
+    added = Overlay(track, alike)
+    prove every each in alike { footprints.has(each) and each.track() == track }
+    prove every offset in 0..size {
+      added.covers(offset)
+        == any each in footprints { each.covers(offset) and each.track() == track }
+    }
+
+    window.add(added)
+  }
+
+  window
 }
 
-pub fn Window.add(edit self, added: Footprint) {
+fn Window.add(edit self, take added: Overlay) {
   claim @size == old @size
   claim every offset in 0..@size {
-    @is_blocked(offset) == ((old self).is_blocked(offset) or added.covers(offset))
+    @is_blocked(offset) == ((old self).is_blocked(offset) or (old added).covers(offset))
   }
 
-  prove every each: Footprint {
-    if each.spacing == added.spacing and each.first % each.spacing == added.first % added.spacing {
-      (not each.is_full() or is_hidden_by(added, each))
-        and (not added.is_full() or is_hidden_by(each, added))
-    }
-  } by {
-    full_hides_alike(each, added)
-    full_hides_alike(added, each)
-  }
-
-  edit alike =
-    @footprints.get_or_insert(added.spacing, Map()).get_or_insert(added.first % added.spacing, [])
-
-  // A full footprint blocks all that the others in its list could.
-  if alike.first() is some(first) and first.is_full() { return }
-  if added.is_full() { alike.clear() }
-  alike.push(added)
   edit coverage = @coverage.get_or_insert(added.period, 0)
   coverage = coverage.saturating_add(added.count)
+  track = added.track
+  @overlays.get_or_insert(track.spacing, Map()).get_or_insert(track.remainder, []).push(added)
 }
 
 // Dividing a run to suit a minor key can spoil it for the keys that really cover the window. So a
@@ -193,19 +201,14 @@ fn Window.divide(self, edit runs: Heap<Run>, run: Run, parts: Positive) {
 
 fn is_sooner(a: Run, b: Run) -> Bool { a.next < b.next }
 
-fn Window.blockers(self, offset: Offset) -> List<Footprint> {
-  claim every each: Footprint { result.has(each) == (@holds(each) and each.covers(offset)) }
+fn Window.blockers(self, offset: Offset) -> List<Overlay> {
+  claim every each: Overlay { result.has(each) == (@holds(each) and each.covers(offset)) }
 
-  var blockers = List<Footprint>()
-  for spacing, by_remainder in @footprints {
-    invariant every each: Footprint {
-      blockers.has(each) == (@holds(each) and each.covers(offset) and not _rest.has(each.spacing))
-    }
-
-    prove every each: Footprint {
-      if each.covers(offset) { each.first % each.spacing == offset % each.spacing }
-    } by {
-      same_remainder(offset, each.first, each.spacing)
+  var blockers = List<Overlay>()
+  for spacing, by_remainder in @overlays {
+    invariant every each: Overlay {
+      blockers.has(each)
+        == (@holds(each) and each.covers(offset) and not _rest.has(each.track.spacing))
     }
 
     alike = by_remainder.get(offset % spacing) else continue
@@ -216,7 +219,7 @@ fn Window.blockers(self, offset: Offset) -> List<Footprint> {
 }
 
 // Returns the run's first offset that's past what any one blocker rules out, or none if that's all.
-fn Window.skip(self, run: Run, blockers: [Footprint]) -> Int? {
+fn Window.skip(self, run: Run, blockers: [Overlay]) -> Int? {
   proved require every each in blockers { @holds(each) and each.covers(run.next) }
   proved require not blockers.is_empty()
   claim if result is some(next) { run.next < next < @size }
@@ -250,7 +253,7 @@ fn Window.skip(self, run: Run, blockers: [Footprint]) -> Int? {
 //
 // Dividing too soon would be ruinous: a billion parts would each have to find a gap that the whole
 // run could reach in one skip. So a run is never divided into more parts than it has had tries.
-fn Window.parts_for(self, run: Run, blockers: [Footprint]) -> Positive? {
+fn Window.parts_for(self, run: Run, blockers: [Overlay]) -> Positive? {
   claim if result is some(parts) { run.stride * parts < @size }
 
   blockers

@@ -107,34 +107,47 @@ proof fn is_exact(
   }
 }
 
-// Whether some strides from an offset lead to the arc of the dial that the key never reaches.
-spec fn Footprint.lands_clear(self, offset: Int, stride: Int, strides: Int) -> Bool {
-  position = residue(@steps_to_land(offset - @first) - @count, @cycle)
-  modular.lands(position, @steps_to_land(stride), @cycle, @cycle - @count - 1, strides)
+proof fn same_remainder(a: Int, b: Int, divisor: Int) {
+  require a >= 0, b >= 0, divisor >= 1
+  claim ((a - b) % divisor == 0) == (a % divisor == b % divisor)
+  claim if a % divisor == b % divisor { (a - b) / divisor == a / divisor - b / divisor }
 }
 
-proof fn clear_is_on_arc(found: Footprint, offset: Int, stride: Int, strides: Int) {
-  require found.covers(offset), stride % found.spacing == 0, strides >= 0
-  require not found.covers(offset + stride * strides)
-  claim found.count < found.cycle and found.lands_clear(offset, stride, strides)
+proof fn residue_of_difference(a: Int, b: Int, divisor: Int) {
+  require a >= 0, b >= 0, divisor >= 1
+  claim residue(a - b, divisor)
+    == a % divisor - b % divisor + if a % divisor < b % divisor { divisor } else { 0 }
+}
 
-  spec marks = (offset - found.first) / found.spacing
-  spec stride_marks = stride / found.spacing
-  spec inverse = found.steps_per_spacing
-  is_multiple(
-    offset + stride * strides - found.first,
-    found.spacing,
-    marks + stride_marks * strides,
+// An offset's mark is as far past the arc's first as the key takes steps to land there.
+proof fn arc_is_exact(found: Footprint, arc: Arc, offset: Int) {
+  require offset >= 0, arc.first == found.track().mark_at(found.first)
+  require arc.last == (arc.first + found.count - 1) % found.cycle
+  claim found.is_arc_at(arc, offset)
+
+  same_remainder(offset, found.first, found.spacing)
+  residue_of_difference(
+    offset / found.spacing * found.steps_per_spacing,
+    found.first / found.spacing * found.steps_per_spacing,
+    found.cycle,
   )
-  turned_dial(marks * inverse, stride_marks * inverse, found.cycle, found.count, strides)
 }
 
-// Starting a hand `back` marks earlier leaves it that many marks earlier.
-proof fn turned_dial(position: Int, step: Int, size: Int, back: Int, moves: Int) {
-  spec mark = residue(position + step * moves, size)
+// Whether some strides from an offset stay on the track, and each moves on by the stride's mark.
+pub spec fn Track.turns_evenly(self, offset: Int, stride: Int, strides: Int) -> Bool {
+  @has(offset + stride * strides)
+    and @mark_at(offset + stride * strides)
+      == (@mark_at(offset) + @mark_at(stride) * strides) % @cycle
+}
 
-  require size >= 1, moves >= 0, 0 <= back <= mark
+pub proof fn strides_turn_evenly(track: Track, offset: Int, stride: Int, strides: Int) {
+  require track.has(offset), offset >= 0, stride >= 0, stride % track.spacing == 0, strides >= 0
+  claim track.turns_evenly(offset, stride, strides)
 
-  claim (residue(residue(position, size) - back, size) + residue(step, size) * moves) % size
-    == mark - back
+  spec marks = offset / track.spacing
+  spec stride_marks = stride / track.spacing
+  spec inverse = track.steps_per_spacing
+  is_multiple(stride * strides, track.spacing, stride_marks * strides)
+  same_remainder(offset + stride * strides, offset, track.spacing)
+  modular.reduced_hand(marks * inverse, stride_marks * inverse, track.cycle, strides)
 }

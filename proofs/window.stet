@@ -1,21 +1,5 @@
 part of window
 
-proof fn same_remainder(a: Int, b: Int, divisor: Int) {
-  require a >= 0, b >= 0, divisor >= 1
-  claim ((a - b) % divisor == 0) == (a % divisor == b % divisor)
-}
-
-spec fn is_hidden_by(inner: Footprint, outer: Footprint) -> Bool {
-  every offset: Offset {
-    if inner.covers(offset) { outer.covers(offset) }
-  }
-}
-
-proof fn full_hides_alike(full: Footprint, other: Footprint) {
-  require full.spacing == other.spacing, full.first % full.spacing == other.first % other.spacing
-  claim if full.is_full() { is_hidden_by(other, full) }
-}
-
 spec fn Run.strides_to(self, offset: Int) -> Int { (offset - @next) / @stride }
 
 // Which part gets an offset, when the run is divided.

@@ -11,16 +11,16 @@ test "a footprint is the key's numbers wrapped round the window" (
 ) {
   numbers = plain.numbers().filter(n => base <= n <= (end else n))
   blocked = Set.of(numbers.map(n => (n - base) % size))
-  footprint = Footprint.of(plain.key(), base, end, size) else {
+  found = Footprint.of(plain.key(), base, end, size) else {
     expect numbers.is_empty()
     return
   }
 
+  overlay = Overlay(found.track(), [found])
   for offset in 0..size {
-    expect footprint.blocks(offset) == blocked.has(offset)
+    expect overlay.blocks(offset) == blocked.has(offset)
     if not blocked.has(offset) { continue }
     offsets = List.filled_by(size, strides => (offset + strides * stride) % size)
-    expect footprint.strides_to_clear(offset, stride)
-      == offsets.find_where(at => not blocked.has(at))
+    expect overlay.strides_to_clear(offset, stride) == offsets.find_where(at => not blocked.has(at))
   }
 }
