@@ -250,3 +250,9 @@ test "chopping a key into tens of thousands of pieces leaves its earliest start 
   other_phases = List.filled_by(step - 1, at => Progression(at + 1, step))
   expect map_of(pieces + other_phases).earliest_start(step * each(100_003, huge)) == next
 }
+
+test "a key that's divided in forty is outlasted as soon as the whole one is" {
+  key = Progression(0, 49_727, end: 5 * huge)
+  start = try map_of([key]).earliest_start(1_159_332_623_079)
+  expect map_of(key.divide(40)).earliest_start(1_159_332_623_079) == start
+}
