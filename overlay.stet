@@ -46,10 +46,16 @@ pub fn Overlay.blocks(self, offset: Int) -> Bool {
   offset % @track.spacing == @track.remainder and @dial.blocks(@track.mark(offset))
 }
 
-// Returns how many strides can be taken from a blocked offset without passing one that it doesn't
-// block, or none if it blocks them all.
+// Returns how many strides it takes to get from a blocked offset to one that it doesn't block, or
+// none if it blocks them all.
 pub fn Overlay.strides_to_clear(self, offset: Int, stride: Positive) -> Int? {
   require offset >= 0
+
+  // A skip that stopped short would still be safe, but the search could then need billions of them.
+  claim if @covers(offset) and result is some(fewest) {
+    fewest >= 1 and not @covers(offset + stride * fewest)
+  }
+
   claim every strides: Int {
     if @covers(offset) and strides >= 0 and not @covers(offset + stride * strides) {
       result is some(fewest) and fewest <= strides

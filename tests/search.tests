@@ -256,3 +256,13 @@ test "a key that's divided in forty is outlasted as soon as the whole one is" {
   start = try map_of([key]).earliest_start(1_159_332_623_079)
   expect map_of(key.divide(40)).earliest_start(1_159_332_623_079) == start
 }
+
+test "dividing any long key leaves its earliest start the same, and in reach" (seed: u64) {
+  var rng = random.new(seed)
+  key = Progression(rng.below(huge), 1 + rng.below(2 << rng.below(36)), end: 5 * huge)
+  parts = 2 + rng.below(60)
+
+  // If the new step shares a factor with the count of parts, they lie on different tracks.
+  step = (1 + rng.below(2 << rng.below(50))) * parts.gcd(rng.below(12))
+  expect map_of(key.divide(parts)).earliest_start(step) == map_of([key]).earliest_start(step)
+}
