@@ -64,15 +64,81 @@ pub fn Dial.blocks(self, mark: Int) -> Bool {
   mark < gap.first
 }
 
+// Whether a hand isn't clear before that many moves. None means that it never is.
+pub spec fn Dial.is_blocked_until(self, position: Int, step: Int, limit: Int?) -> Bool {
+  every moves: Int {
+    if @clears(position, step, moves) { limit is some(fewest) and fewest <= moves }
+  }
+}
+
+pub spec fn Dial.clears(self, position: Int, step: Int, moves: Int) -> Bool {
+  @size > 0 and moves >= 0 and @is_clear((position + step * moves) % @size)
+}
+
+// Returns the fewest moves after which a hand is on a clear mark, or none if it never is.
+pub fn Dial.moves_to_clear(self, position: Int, step: Int) -> Int? {
+  proved require 0 <= position < @size, 0 <= step < @size
+  claim if result is some(moves) { @clears(position, step, moves) }
+  claim @is_blocked_until(position, step, result)
+
+  // Leaving one blocked stretch after another usually gets there soon, but can take billions of
+  // turns. So that's only tried until it has cost as much as solving for every gap does.
+  var taken = 0, mark = position
+  for _ in 0..@gaps.size {
+    invariant taken >= 0 and mark == (position + step * taken) % @size
+    invariant @is_blocked_until(position, step, taken)
+
+    further = @moves_to_leave(mark, step)
+    prove every moves: Int {
+      if @clears(position, step, moves) { further is some(fewest) and taken + fewest <= moves }
+    } by {
+      prove 0 <= moves - taken <= moves
+      hand_carries_on(position, step, @size, taken, moves)
+      prove @clears(mark, step, moves - taken)
+    }
+
+    // The hand repeats itself after `size` moves, so if this overflows then it never gets clear.
+    taken = try taken.checked_add(try further)
+    mark = Int((position + i128(step) * taken) % @size)
+    if not @blocks(mark) { return taken }
+  }
+
+  @moves_to_any_gap(position, step)
+}
+
+proof fn hand_carries_on(position: Int, step: Int, size: Int, taken: Int, moves: Int) {
+  require position >= 0, step >= 0, size >= 1, 0 <= taken <= moves
+  claim ((position + step * taken) % size + step * (moves - taken)) % size
+    == (position + step * moves) % size
+}
+
+fn Dial.moves_to_any_gap(self, position: Int, step: Int) -> Int? {
+  proved require 0 <= position < @size, 0 <= step < @size
+  claim if result is some(moves) { @clears(position, step, moves) }
+  claim @is_blocked_until(position, step, result)
+
+  var fewest: Int? = none
+  for at, gap in @gaps.value {
+    invariant if fewest is some(moves) { @clears(position, step, moves) }
+    invariant every moves: Int {
+      if moves >= 0
+          and any each in @gaps.value[..at] { each.has((position + step * moves) % @size) } {
+        fewest is some(least) and least <= moves
+      }
+    }
+
+    if @moves_to(gap, position, step) is some(moves) { fewest = min(moves, fewest else moves) }
+  }
+
+  fewest
+}
+
 // Returns how many moves it takes a hand to leave the blocked stretch that it's in, or none if it
 // never does.
-pub fn Dial.moves_to_leave(self, position: Int, step: Int) -> Int? {
+fn Dial.moves_to_leave(self, position: Int, step: Int) -> Int? {
   proved require 0 <= position < @size, 0 <= step < @size
-  claim every moves: Int {
-    if moves >= 0 and @is_clear((position + step * moves) % @size) {
-      result is some(fewest) and fewest <= moves
-    }
-  }
+  claim if result is some(moves) { moves >= 0 }
+  claim @is_blocked_until(position, step, result)
 
   at = @gaps_before(position)
   ahead = try (@gaps.get(at) else @gaps.first())
@@ -89,6 +155,7 @@ fn Dial.gaps_before(self, mark: Int) -> Int {
 
 fn Dial.moves_to(self, arc: Arc, position: Int, step: Int) -> Int? {
   proved require 0 <= position < @size, 0 <= step < @size, arc.first < @size, arc.last < @size
+  claim if result is some(moves) { moves >= 0 and arc.has((position + step * moves) % @size) }
   claim every moves: Int {
     if moves >= 0 and arc.has((position + step * moves) % @size) {
       result is some(fewest) and fewest <= moves

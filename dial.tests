@@ -1,7 +1,7 @@
 type Width = Int where 1 <= it <= 24
 type Stretches = List<(u8, u8)> where it.size <= 6
 
-test "a dial blocks the marks of its arcs, however they overlap" (
+test "a dial blocks the marks of its arcs, and a hand gets clear where counting says" (
   size: Width,
   stretches: Stretches,
 ) {
@@ -13,5 +13,11 @@ test "a dial blocks the marks of its arcs, however they overlap" (
   }
 
   dial = Dial(size, arcs)
-  for mark in 0..size { expect dial.blocks(mark) == blocked.has(mark) }
+  for mark in 0..size {
+    expect dial.blocks(mark) == blocked.has(mark)
+    for step in 0..size {
+      visited = List.filled_by(size, moves => (mark + step * moves) % size)
+      expect dial.moves_to_clear(mark, step) == visited.find_where(each => not blocked.has(each))
+    }
+  }
 }

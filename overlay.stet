@@ -69,5 +69,5 @@ pub fn Overlay.strides_to_clear(self, offset: Int, stride: Positive) -> Int? {
     footprint.strides_turn_evenly(@track, offset, stride, strides)
   }
 
-  @dial.moves_to_leave(@track.mark(offset), @track.mark(stride))
+  @dial.moves_to_clear(@track.mark(offset), @track.mark(stride))
 }

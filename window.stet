@@ -258,11 +258,18 @@ fn Window.parts_for(self, run: Run, blockers: [Overlay]) -> Positive? {
 
   blockers
     .filter_map(blocker => {
-      parts = try Positive.of(blocker.period / blocker.period.gcd(run.stride))
-      again = try @advance(run.next, parts, run.stride)
-      if 1 < parts <= run.tries and blocker.blocks(again) { parts } else { none }
+      @parts_by(run, blocker, blocker.track.spacing) else @parts_by(run, blocker, blocker.period)
     })
     .min()
+}
+
+// Returns the parts that would make a run's stride a multiple of `period`, if that's worth doing.
+fn Window.parts_by(self, run: Run, blocker: Overlay, period: Positive) -> Positive? {
+  claim if result is some(parts) { run.stride * parts < @size }
+
+  parts = try Positive.of(period / period.gcd(run.stride))
+  again = try @advance(run.next, parts, run.stride)
+  if 1 < parts <= run.tries and blocker.blocks(again) { parts } else { none }
 }
 
 // Returns the offset that's some strides further on, or none if that's outside the window.
