@@ -92,8 +92,6 @@ pub fn Dial.moves_to_clear(self, position: Int, step: Int) -> Int? {
     prove every moves: Int {
       if @clears(position, step, moves) { further is some(fewest) and taken + fewest <= moves }
     } by {
-      prove 0 <= moves - taken <= moves
-      hand_carries_on(position, step, @size, taken, moves)
       prove @clears(mark, step, moves - taken)
     }
 
@@ -106,27 +104,13 @@ pub fn Dial.moves_to_clear(self, position: Int, step: Int) -> Int? {
   @moves_to_any_gap(position, step)
 }
 
-proof fn hand_carries_on(position: Int, step: Int, size: Int, taken: Int, moves: Int) {
-  require position >= 0, step >= 0, size >= 1, 0 <= taken <= moves
-  claim ((position + step * taken) % size + step * (moves - taken)) % size
-    == (position + step * moves) % size
-}
-
 fn Dial.moves_to_any_gap(self, position: Int, step: Int) -> Int? {
   proved require 0 <= position < @size, 0 <= step < @size
   claim if result is some(moves) { @clears(position, step, moves) }
   claim @is_blocked_until(position, step, result)
 
   var fewest: Int? = none
-  for at, gap in @gaps.value {
-    invariant if fewest is some(moves) { @clears(position, step, moves) }
-    invariant every moves: Int {
-      if moves >= 0
-          and any each in @gaps.value[..at] { each.has((position + step * moves) % @size) } {
-        fewest is some(least) and least <= moves
-      }
-    }
-
+  for gap in @gaps.value {
     if @moves_to(gap, position, step) is some(moves) { fewest = min(moves, fewest else moves) }
   }
 

@@ -59,7 +59,6 @@ pub fn Window.new(size: Positive, footprints: [Footprint]) -> Window {
   var window = Window { size, overlays: Map(), coverage: Map() }
   by_track = footprints.group_by(each => each.track())
   for track, alike in by_track {
-    invariant window.size == size
     invariant every offset in 0..size {
       window.is_blocked(offset)
         == any each in footprints { each.covers(offset) and not _rest.has(each.track()) }
@@ -231,6 +230,7 @@ fn Window.skip(self, run: Run, blockers: [Overlay]) -> Int? {
 
   var strides = 1
   for blocker in blockers {
+    // The skip always moves on, but never past a free offset.
     invariant strides >= 1
     invariant every offset in 0..@size {
       if run.has(offset) and not @is_blocked(offset) { strides <= run.strides_to(offset) }

@@ -90,7 +90,6 @@ proof fn is_exact(
   } by {
     progression.terms_are_apart(key.start, key.step, next, n.value)
     spec steps = (n.value - next) / key.step
-    prove steps >= 0 and (reach(key, end) is none or steps < numbers_left)
     spec laps = (n.value - base - offset) / size - first_laps - step_laps * steps
     landing_is_counted(found, size, shift, distance, steps, laps)
   }
@@ -144,10 +143,5 @@ pub proof fn strides_turn_evenly(track: Track, offset: Int, stride: Int, strides
   require track.has(offset), offset >= 0, stride >= 0, stride % track.spacing == 0, strides >= 0
   claim track.turns_evenly(offset, stride, strides)
 
-  spec marks = offset / track.spacing
-  spec stride_marks = stride / track.spacing
-  spec inverse = track.steps_per_spacing
-  is_multiple(stride * strides, track.spacing, stride_marks * strides)
   same_remainder(offset + stride * strides, offset, track.spacing)
-  modular.reduced_hand(marks * inverse, stride_marks * inverse, track.cycle, strides)
 }
