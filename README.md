@@ -45,22 +45,26 @@ number has a `step` of 1. Keys also work without a map: see `has`, `first_from`,
 
 After a cut or a division, each part is a key of its own with a copy of the value. A call that
 fails changes nothing. A step or a count of parts below 1, or an end before a key's start, fails
-with `Invalid`.
+with `Invalid`. But dividing a key that isn't in the map returns none, whatever the count.
 
 **Overflow.** A key with no end goes on past the largest Int. So a collision's number is an i128,
 which always holds it exactly. If a cut, a division, a walk or a search needs a start, a step or a
 number that an Int can't hold, it fails with `Overflow`.
 
 ## Speed
-These times are from bench/main.stet.
+bench/main.stet times the map at large sizes.
 - A lookup takes a few index searches for each *different* step in the map: about 1 µs among a
-  million keys with one step, and 0.3 ms among 5,000 different steps. An insertion also does a short
-  calculation for each key whose phase and span could meet the new one.
+  million keys with one step, and 0.3 ms among 5,000 different steps.
+- An insertion also does a short calculation for each phase in use that could meet the new key,
+  however far off its keys are, and for each of those keys that's within the new one's span. At worst
+  that's every key, as when an endless key goes in among many single numbers.
 - A walk starts by visiting every key, and then takes a heap operation for each number.
-- `earliest_start` skips blocked stretches by arithmetic, and usually takes about as long as a few
-  passes over the keys. But it solves a covering problem, for which no method is known that's always
-  fast, and it has no time limit. It takes seconds or more if tens of thousands of bounded keys
-  block the starts in turn, or if keys with billions of numbers only just cover a huge step.
+- A division builds all of its parts, at about 150 bytes each, and has no limit on their count.
+- `earliest_start` skips blocked stretches by arithmetic, and treats keys with the same step as one.
+  It usually takes from one to 65 passes over the keys, at about a second a pass for a million. But
+  it solves a covering problem, for which no method is known that's always fast, and it has no time
+  limit. It can take over a minute if keys with *different* steps and billions of numbers only just
+  cover a huge step between them, as when such a key is divided and a part is divided again.
 
 ## What's proved
 - No number has two owners, and `owner` and `get` find the one that it has.
@@ -87,11 +91,12 @@ These times are from bench/main.stet.
   the stack runs out. Nor can a key's own `without` and `divide`.
 
 **Where the proofs stop.** The map's proofs are checked with Int values. They don't say how long a
-call takes, or cover running out of memory. For the map's `insert`, `cut` and `divide`, they're about
-calls that don't panic. Those have two panics left: the index stops at 2^48 keys, and a cut or a
-division checks that the key being replaced is still in the map.
+call takes, or cover running out of memory. For calls other than those just listed, they're about
+calls that don't panic. The map's `insert`, `cut` and `divide` have two panics left: the index stops
+at 2^48 keys, and a cut or a division checks that the key being replaced is still in the map.
 
 ## What's only tested
 - Speed: that a distant collision is found at once, and that `earliest_start` skips long blocked
-  stretches. The tests have cases that would never finish otherwise.
+  stretches, even of a key that's in many pieces. The tests have cases that would run out of time
+  otherwise.
 - Values other than Ints, edits in place, the defaults of optional arguments, and the messages.
