@@ -1,6 +1,6 @@
 // A dial on which some arcs are blocked, and how soon a hand that moves round it can get clear.
 
-import ./modular { residue }
+import ./modular
 
 must only panic explicitly
 
