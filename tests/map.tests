@@ -111,11 +111,21 @@ test "a refused division changes nothing" {
 type Action = insert(Plain) | remove(Small) | cut(Small) | divide(Small, SmallStep)
 
 test "the map agrees with a table of every number's value" (actions: List<Action>) {
+  expect_agreement(actions)
+}
+
+test "a key that's divided until its step overflows keeps its numbers" {
+  var actions: List<Action> = [:insert(Plain { start: 0, step: 3, length: none })]
+  actions.grow_by(30, :divide(3, 5))
+  expect_agreement(actions)
+}
+
+fn expect_agreement(actions: [Action]) {
   var map = RepeatingMap<Int>(), table = Map<Int, Int>()
   for id, action in actions {
     match action {
       :insert(plain) => if plain.numbers().first_where(n => table.has(n)) is some(first) {
-        owner = try map.owner(first)
+        owner = map.owner(first) else panic("a number in the table has an owner")
         expect map.first_collision(plain.key()) == Collision { number: first, owner }
         expect map.insert(plain.key(), id) fails Collision { .. }
       } else {
@@ -127,7 +137,13 @@ test "the map agrees with a table of every number's value" (actions: List<Action
         for n in numbers_of(key) { table.swap_remove(n) }
       }
       :cut(number) => expect (map.cut(number) is none) == (table.swap_remove(number) is none)
-      :divide(number, parts) => if map.owner(number) is some(key) { map.divide(key, parts) }
+      :divide(number, parts) => if map.owner(number) is some(key) {
+        if i128(key.step) * parts > top {
+          expect map.divide(key, parts) fails Overflow { .. }
+        } else {
+          map.divide(key, parts)
+        }
+      }
     }
   }
 
