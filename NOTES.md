@@ -1,30 +1,31 @@
 # Notes
 
 ## Open questions about the spec
-- **Do two endless keys collide if they first meet past the largest Int?** We say yes, since a key
-  with no end goes on forever. The insertion is refused, and names the exact number as an i128. A
-  user who only cares about Ints can give a key the end `Int.max_value()`.
-- **Does an exception stay part of its key?** We say no, since the spec's keys are plain
-  progressions. Cutting a number out leaves up to two keys, each with a copy of the value.
-- **Is a key's end included?** We say yes.
-- **May `earliest_start` give up?** We say no, so its answer is always exact, but a few keys can keep
-  it busy for over a minute. For example, divide `Progression(0, 49_727, end: 5 * 10^18)` in 40,
-  divide the first part in 2, and ask for the step 1,159,332,623,079. The alternative is a limit on
-  its work, with a failure of its own. A program that takes keys from strangers would need that.
-- **Should a division limit its count of parts?** We say no, since the spec gives no limit. Ten
-  million parts take 1.4 GB, so a count in the billions runs out of memory and doesn't fail. The
-  alternative is an optional limit.
+- **Should a map notice another map's handle?** We say no, and read "handles mean nothing in other
+  maps" as a warning to callers. A handle is a serial number, so in another map it gives none, or
+  names an unrelated series. To tell, each map would need a random identity, and so a port.
 
 ## Rules that must always hold
 1. No number ever has two owners.
 2. A key is refused only if it would share a number. The refusal names the first such number, and
    changes nothing.
-3. A collision is found without walking the progressions, however far away it is.
+3. A collision is found without walking the progressions, however far away it is. So are a
+   booking's clashes and a series' exceptions.
 4. Dividing a key keeps exactly the numbers that it covered, and a cut frees just the one number.
 5. Looking a number up finds its owner, and a walk gives each occupied number once, in order.
 6. A suggested start fits, and no earlier one does.
 7. Overflow is reported. No number wraps around, or is silently dropped.
 8. Two keys are equal exactly when they cover the same numbers.
+9. Every key belongs to exactly one series. Every number of a series' pattern is either held by it
+   or one of its exceptions, never both, and it holds nothing else.
+10. Nothing done to one series, including booking it, changes another's numbers or values.
+11. Booking around clashes skips exactly the numbers that were taken, and never more than allowed.
+12. A map never gives out the same handle twice. A series ends when it has no key left, and any call
+    with its handle then returns none and changes nothing.
+13. A call that fails changes nothing.
+14. Listing, setting or cancelling a series doesn't visit other series.
+15. An ended series takes no memory, and cutting each occurrence of an undivided series as it passes
+    takes no more as time goes on.
 
 ## Other rules
 - Cutting out a key's only number removes the key, and drops its value.
@@ -32,3 +33,7 @@
 - A key that has fewer numbers than the parts asked for is divided into one part for each number.
 - Removing a key that isn't in the map returns none.
 - With an end, `earliest_start` accepts a start that leaves room for just one number.
+- A negative allowance is invalid even if nothing clashes.
+- An endless pattern's numbers past the largest Int count as free, unless an endless key has them.
+  So if bounded keys have all of its Ints, and the allowance covers those, booking it overflows.
+- A copy of a map has the same series, under the same handles.
