@@ -5,6 +5,7 @@ pub module
 
 import ./footprint { Positive }
 import ./key_set { KeySet }
+import ./ledger { Ledger }
 import ./merge { Merge }
 import ./progression { Integer, any_covers, are_all_apart, are_apart, is_within }
 import ./search
@@ -16,13 +17,26 @@ pub type Invalid = progression.Invalid
 pub type Overflow = progression.Overflow
 pub type Collision = key_set.Collision
 
-pub type RepeatingMap<V: Owned> { index: KeySet, values: Map<Progression, V> }
+// A handle to everything that's left of one insertion. It only means something to the map that gave
+// it out, and once the series has no key left, any call with it returns none.
+pub type Series { serial: Int }
+
+pub Series is Equal
+
+data Entry<V> { series: Series, value: V }
+
+pub type RepeatingMap<V: Owned> {
+  index: KeySet,
+  values: Map<Progression, Entry<V>>,
+  ledgers: Map<Series, Ledger>,
+  next_serial: Int,
+}
   claim every key: Progression { @index.holds(key) == @values.has(key) }
 
 pub fn RepeatingMap.new() -> RepeatingMap<V> {
   claim every key: Progression { not result.has_key(key) }
 
-  RepeatingMap { index: KeySet(), values: Map() }
+  RepeatingMap { index: KeySet(), values: Map(), ledgers: Map(), next_serial: 0 }
 }
 
 // The number of keys.
@@ -42,7 +56,7 @@ pub fn RepeatingMap.keys(self) -> List<Progression> {
 pub fn RepeatingMap.has_key(self, key: Progression) -> Bool { @values.has(key) }
 
 // Returns the value that's stored under exactly this key. It can be changed in place.
-pub fn RepeatingMap.value_of(self, key: Progression) -> edit V? { @values.get(key) }
+pub fn RepeatingMap.value_of(self, key: Progression) -> edit V? { (try @values.get(key)).value }
 
 // Returns the key that covers a number, or none if the number is free.
 pub fn RepeatingMap.owner(self, number: Int) -> Progression? {
@@ -56,7 +70,7 @@ pub fn RepeatingMap.owner(self, number: Int) -> Progression? {
 
 // Returns the value of the key that covers a number. It can be changed in place, for all of that
 // key's numbers.
-pub fn RepeatingMap.get(self, number: Int) -> edit V? { @values.get(try @owner(number)) }
+pub fn RepeatingMap.get(self, number: Int) -> edit V? { @value_of(try @owner(number)) }
 
 // Returns the reason why `insert` would refuse a key, or none if the key fits.
 pub fn RepeatingMap.first_collision(self, key: Progression) -> Collision? {
@@ -67,8 +81,10 @@ pub fn RepeatingMap.first_collision(self, key: Progression) -> Collision? {
   @index.first_collision(key)
 }
 
-// Stores a value under a key, unless the key shares a number with one that's already there.
-pub fn RepeatingMap.insert(edit self, key: Progression, take value: V) fails Collision {
+// Stores a value under a key, unless the key shares a number with one that's already there. That
+// begins a series, whose pattern is the key.
+pub fn RepeatingMap.insert(edit self, key: Progression, take value: V) -> ignorable Series
+    fails Collision {
   claim succeeds == (old self).fits(key)
   claim if fails found {
     @is_first_collision(key, found) and identical(self, old self)
@@ -80,8 +96,12 @@ pub fn RepeatingMap.insert(edit self, key: Progression, take value: V) fails Col
   }
 
   if @first_collision(key) is some(collision) { fail collision }
+  series = Series { serial: @next_serial }
+  @next_serial += 1
+  @ledgers[series] = Ledger(key)
   @index.add(key)
-  @values[key] = value
+  @values[key] = Entry { series, value }
+  series
 }
 
 // Removes exactly this key and returns its value, or returns none if it isn't in the map.
@@ -93,9 +113,12 @@ pub fn RepeatingMap.remove(edit self, key: Progression) -> V? {
 
   claim never panics
 
-  if not @has_key(key) { return none }
+  Entry { series, value } = try @values.swap_remove(key)
   @index.remove(key)
-  @values.swap_remove(key)
+  edit ledger = @ledgers.get(series) else panic("a key's series has a ledger")
+  ledger.remove(key)
+  if ledger.is_empty() { @ledgers.swap_remove(series) }
+  value
 }
 
 // Frees one number. Its key is replaced by the parts before and after it, each with a copy of the
@@ -165,13 +188,33 @@ fn RepeatingMap.replace<V: Owned + Copy>(edit self, key: Progression, pieces: [P
 
   claim @has_replaced(old self, key, pieces)
 
-  value = @remove(key) else panic("the key is in the map")
+  Entry { series, value } = @values.swap_remove(key) else panic("the key is in the map")
+  @index.remove(key)
   for at, piece in pieces {
     invariant @has_replaced(old self, key, pieces[..at])
 
     @index.add(piece)
-    @values[piece] = value
+    @values[piece] = Entry { series, value }
   }
+
+  edit ledger = @ledgers.get(series) else panic("a key's series has a ledger")
+  ledger.replace(key, pieces)
+  if ledger.is_empty() { @ledgers.swap_remove(series) }
+}
+
+// Returns the series that holds a number, or none if the number is free.
+pub fn RepeatingMap.series_of(self, number: Int) -> Series? {
+  @values.get(try @owner(number))?.series
+}
+
+// Returns the progression that a series began with.
+pub fn RepeatingMap.pattern_of(self, series: Series) -> Progression? {
+  @ledgers.get(series)?.pattern
+}
+
+// Returns the keys that a series has now, in the order of their starts.
+pub fn RepeatingMap.keys_of(self, series: Series) -> List<Progression>? {
+  @ledgers.get(series)?.keys()
 }
 
 // Returns the earliest start, from `not_before` on, at which `Progression(start, step, end)` could
