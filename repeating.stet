@@ -217,6 +217,24 @@ pub fn RepeatingMap.keys_of(self, series: Series) -> List<Progression>? {
   @ledgers.get(series)?.keys()
 }
 
+// Gives each key of a series a copy of the value, and returns how many keys that is.
+pub fn RepeatingMap.set_all<V: Owned + Copy>(
+  edit self,
+  series: Series,
+  value: V,
+) -> ignorable Size? {
+  keys = try @keys_of(series)
+  for key in keys { @values[key] = Entry { series, value } }
+  keys.size
+}
+
+// Ends a series by removing all of its keys, and returns them in the order of their starts.
+pub fn RepeatingMap.cancel(edit self, series: Series) -> ignorable List<Progression>? {
+  keys = try @keys_of(series)
+  for key in keys { _ = @remove(key) }
+  keys
+}
+
 // Returns the earliest start, from `not_before` on, at which `Progression(start, step, end)` could
 // be inserted, or none if there's no such start. It fails if the earliest is past the largest Int.
 pub fn RepeatingMap.earliest_start(self, step: Int, not_before: Int = 0, end: Int? = none) -> Int?

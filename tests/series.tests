@@ -34,6 +34,7 @@ test "an ended series' handle isn't given out again, and no call accepts it" {
   second = map.insert(Progression.single(5), "second")
   expect first != second
   expect map.pattern_of(first) is none and map.keys_of(first) is none
+  expect map.set_all(first, "third") is none and map.cancel(first) is none
   expect map.series_of(5) == second and map.get(5) == "second"
 }
 
@@ -41,4 +42,27 @@ test "a caller can keep its own data under a handle" {
   var map = RepeatingMap<Text>(), teachers = Map<Series, Text>()
   teachers[yoga_with_holidays(edit map)] = "Ada"
   expect teachers.get(try map.series_of(700)) == "Ada"
+}
+
+test "setting and cancelling a series leave alone one that's in its holiday" {
+  var map = RepeatingMap<Text>()
+  yoga = yoga_with_holidays(edit map)
+  party = map.insert(Progression.single(14), "party")
+  expect map.set_all(yoga, "pilates") == 3
+  expect [0, 21, 700].all(n => map.get(n) == "pilates") and map.get(14) == "party"
+  expect map.cancel(yoga)
+    == [Progression(0, 7, end: 7), Progression(21, 7, end: 28), Progression(42, 7)]
+  expect map.keys() == [Progression.single(14)] and map.series_of(14) == party
+  expect map.pattern_of(yoga) is none and map.cancel(yoga) is none
+}
+
+unique type Ticket { seat: Int }
+
+test "a value that can't be copied can still be stored" {
+  var map = RepeatingMap<Ticket>()
+  series = map.insert(Progression(0, 7), Ticket { seat: 1 })
+  map.insert(Progression(1, 7), Ticket { seat: 2 })
+  expect map.get(7)?.seat == 1 and map.walk(0, 7).map(slot => slot.value.seat) == [1, 2, 1]
+  expect map.remove(Progression(1, 7))?.seat == 2
+  expect map.cancel(series) == [Progression(0, 7)] and map.size() == 0
 }
