@@ -210,6 +210,18 @@ pub spec fn Progression.is_cut_into(self, pieces: [Progression], number: Int) ->
   }
 }
 
+// Returns one progression for the numbers of both, if each goes by `step` and `later` carries on
+// where `earlier` stops.
+pub fn joined(earlier: Progression, later: Progression, step: Int) -> Progression? {
+  require step >= 1
+
+  if i128(try earlier.last) + step != later.start { return none }
+  if not (earlier.goes_by(step) and later.goes_by(step)) { return none }
+  spanning(earlier.start, step, later.last)
+}
+
+fn Progression.goes_by(self, step: Int) -> Bool { @step == step or @last == @start }
+
 // Deals its numbers out in turn to interleaved parts, whose step is `parts` times its own. If it
 // has fewer numbers than that, each gets a part to itself. It fails if a part's start or step
 // wouldn't fit in an Int.

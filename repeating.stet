@@ -16,6 +16,7 @@ pub type Progression = progression.Progression
 pub type Invalid = progression.Invalid
 pub type Overflow = progression.Overflow
 pub type Collision = key_set.Collision
+pub type Exceptions = ledger.Exceptions
 
 // A handle to everything that's left of one insertion. It only means something to the map that gave
 // it out, and once the series has no key left, any call with it returns none.
@@ -115,9 +116,7 @@ pub fn RepeatingMap.remove(edit self, key: Progression) -> V? {
 
   Entry { series, value } = try @values.swap_remove(key)
   @index.remove(key)
-  edit ledger = @ledgers.get(series) else panic("a key's series has a ledger")
-  ledger.remove(key)
-  if ledger.is_empty() { @ledgers.swap_remove(series) }
+  record_replacement(edit @ledgers, series, key, [], freed: [key])
   value
 }
 
@@ -148,7 +147,7 @@ pub fn RepeatingMap.cut<V: Owned + Copy>(edit self, number: Int) -> ignorable Li
 
   key = try @owner(number)
   pieces = key.without(number)
-  @replace(key, pieces)
+  @replace(key, pieces, freed: [Progression.single(number)])
   pieces
 }
 
@@ -175,12 +174,17 @@ pub fn RepeatingMap.divide<V: Owned + Copy>(
 
   if not @has_key(key) { return none }
   pieces = key.divide(parts)
-  @replace(key, pieces)
+  @replace(key, pieces, freed: [])
   pieces
 }
 
-// Replaces a key with pieces of it, each with a copy of its value.
-fn RepeatingMap.replace<V: Owned + Copy>(edit self, key: Progression, pieces: [Progression]) {
+// Replaces a key with pieces of it, each with a copy of its value. `freed` has its other numbers.
+fn RepeatingMap.replace<V: Owned + Copy>(
+  edit self,
+  key: Progression,
+  pieces: [Progression],
+  freed: [Progression],
+) {
   proved require @has_key(key), are_all_apart(pieces)
   proved require every n: i128 {
     if any_covers(pieces, n) { key.covers(n) }
@@ -197,9 +201,20 @@ fn RepeatingMap.replace<V: Owned + Copy>(edit self, key: Progression, pieces: [P
     @values[piece] = Entry { series, value }
   }
 
-  edit ledger = @ledgers.get(series) else panic("a key's series has a ledger")
-  ledger.replace(key, pieces)
-  if ledger.is_empty() { @ledgers.swap_remove(series) }
+  record_replacement(edit @ledgers, series, key, pieces, freed)
+}
+
+// Replaces a key in its series' ledger, and ends the series if that leaves it no key.
+fn record_replacement(
+  edit ledgers: Map<Series, Ledger>,
+  series: Series,
+  key: Progression,
+  pieces: [Progression],
+  freed: [Progression],
+) {
+  edit changed = ledgers.get(series) else panic("a key's series has a ledger")
+  changed.replace(key, pieces, freed)
+  if changed.is_empty() { ledgers.swap_remove(series) }
 }
 
 // Returns the series that holds a number, or none if the number is free.
@@ -233,6 +248,17 @@ pub fn RepeatingMap.cancel(edit self, series: Series) -> ignorable List<Progress
   keys = try @keys_of(series)
   for key in keys { _ = @remove(key) }
   keys
+}
+
+// Walks the numbers of a series' pattern that it doesn't hold now, whoever owns them. The order,
+// the bounds and overflow are as in `walk`.
+pub fn RepeatingMap.exceptions(
+  self,
+  series: Series,
+  start: Int = Int.min_value(),
+  end: Int? = none,
+) -> Exceptions? {
+  @ledgers.get(series)?.exceptions(start, end)
 }
 
 // Returns the earliest start, from `not_before` on, at which `Progression(start, step, end)` could

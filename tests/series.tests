@@ -35,6 +35,7 @@ test "an ended series' handle isn't given out again, and no call accepts it" {
   expect first != second
   expect map.pattern_of(first) is none and map.keys_of(first) is none
   expect map.set_all(first, "third") is none and map.cancel(first) is none
+  expect map.exceptions(first) is none
   expect map.series_of(5) == second and map.get(5) == "second"
 }
 

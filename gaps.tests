@@ -1,0 +1,26 @@
+test "numbers that are given up as they pass take no more room as time goes on" {
+  var gaps = Gaps()
+  for week in 0..10_000 {
+    // Every third week was given up in advance, as a holiday.
+    if week % 3 == 0 { gaps.add(Progression.single(7 * (week + 6)), 7) }
+    if week % 3 != 0 or week < 6 { gaps.add(Progression.single(7 * week), 7) }
+    expect gaps.pieces.size <= 16
+  }
+}
+
+type Week = Int where 0 <= it < 40
+
+test "joining keeps the same numbers, whatever order they came in" (
+  kept: List<Week>,
+  stride: Week,
+) {
+  // 41 is prime, so this shuffles the weeks.
+  weeks =
+    List.filled_by(41, n => n * (stride + 1) % 41).filter(n => not kept.any(week => week == n))
+  var gaps = Gaps()
+  for week in weeks { gaps.add(Progression.single(7 * week), 7) }
+
+  var numbers = gaps.between(0, none)
+  for week in weeks.sorted() { expect numbers.next()?.0 == 7 * week }
+  expect numbers.next() is none
+}

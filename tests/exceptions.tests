@@ -1,0 +1,64 @@
+import repeating { Overflow, Progression, RepeatingMap }
+
+const top = Int.max_value()
+const bottom = Int.min_value()
+
+test "a series' holidays are its exceptions, whoever owns them since" {
+  var map = RepeatingMap<Text>()
+  yoga = map.insert(Progression(0, 7), "yoga")
+  expect (try map.exceptions(yoga)).count() == 0
+  map.cut(35)
+  map.cut(14)
+  expect (try map.exceptions(yoga)).list() == [14, 35]
+  map.insert(Progression.single(14), "party")
+  expect (try map.exceptions(yoga, 14, 35)).list() == [14, 35]
+  expect (try map.exceptions(yoga, 15, 34)).count() == 0
+  expect (try map.exceptions(yoga, 35, 14)).count() == 0
+}
+
+test "a removed part's numbers are exceptions, even past the largest Int" {
+  var map = RepeatingMap<Text>()
+  rota = map.insert(Progression(0, 2), "rota")
+  map.divide(Progression(0, 2), 3)
+  _ = map.remove(Progression(2, 6))
+  expect (try map.exceptions(rota, end: 20)).list() == [2, 8, 14, 20]
+  expect (try map.exceptions(rota, top - 6, top)).list() == [top - 5]
+
+  var rest = try map.exceptions(rota, top - 6)
+  expect rest.next() == top - 5
+  expect rest.next() fails Overflow { number: 0x8000_0000_0000_0000 }
+}
+
+test "the smallest and the largest Int can be exceptions" {
+  var map = RepeatingMap<Text>()
+  all = map.insert(Progression(bottom, 1, end: top), "all")
+  for n in 0..20 {
+    map.cut(bottom + n)
+    map.cut(top - n)
+  }
+
+  expect (try map.exceptions(all)).list()
+    == List.filled_by(20, n => bottom + n) + List.filled_by(20, n => top - 19 + n)
+}
+
+test "the exceptions of one part in many are found without passing the others" {
+  var map = RepeatingMap<Int>()
+  rota = map.insert(Progression(0, 1), 0)
+  map.divide(Progression(0, 1), 20_000)
+  _ = map.remove(Progression(7, 20_000))
+  expect (try map.exceptions(rota, end: 20_000 * 100_000)).count() == 100_000
+}
+
+test "a series is walked and cancelled without visiting the others" {
+  set_time_limit(120s)
+  count = 100_000
+  var map = RepeatingMap<Int>()
+  handles = List.filled_by(count, i => map.insert(Progression(i, count), i))
+  for i in 0..count { map.cut(i + 2 * count) }
+  for i, series in handles {
+    expect (try map.exceptions(series)).list() == [i + 2 * count]
+    map.cancel(series)
+  }
+
+  expect map.size() == 0
+}
