@@ -6,10 +6,14 @@ import ./progression { Overflow, Progression }
 
 must only panic explicitly
 
-pub type Ledger { pub readonly pattern: Progression, held: Set<Progression>, gaps: Gaps }
+// A restored number stays in the gaps, and a walk leaves it out. So a gap never has to be searched
+// for or split, which for an endless one could overflow.
+pub type Ledger { pub readonly pattern: Progression, held: Map<Progression, Origin>, gaps: Gaps }
+
+type Origin = booked | restored
 
 pub fn Ledger.new(pattern: Progression) -> Ledger {
-  Ledger { pattern, held: Set.of([pattern]), gaps: Gaps() }
+  Ledger { pattern, held: Map.of_pairs([(pattern, Origin.booked)]), gaps: Gaps() }
 }
 
 pub fn Ledger.is_empty(self) -> Bool { @held.is_empty() }
@@ -19,18 +23,27 @@ pub fn Ledger.keys(self) -> List<Progression> { @held.keys().sorted_by(key => ke
 
 // Replaces a key with pieces of it. `freed` has the rest of its numbers.
 pub fn Ledger.replace(edit self, key: Progression, pieces: [Progression], freed: [Progression]) {
-  @held.swap_remove(key)
-  @held.extend(pieces)
+  origin = @held.swap_remove(key) else panic("the series has the key")
+  for piece in pieces { @held[piece] = origin }
+  if origin is :restored { return }
   for gap in freed { @gaps.add(gap, @pattern.step) }
 }
 
+// Makes one of the exceptions a key.
+pub fn Ledger.restore(edit self, number: Int) { @held[Progression.single(number)] = :restored }
+
 // The numbers of a series' pattern that it doesn't hold, in ascending order.
-pub type Exceptions { numbers: Merge }
+pub type Exceptions { ledger: read Ledger, given_up: Merge }
 
 pub fn Ledger.exceptions(self, start: Int, end: Int?) -> Exceptions {
-  Exceptions { numbers: @gaps.between(start, end) }
+  Exceptions { ledger: self, given_up: @gaps.between(start, end) }
 }
 
 pub Exceptions is Iterator {
-  fn next(edit self) -> Int? fails Overflow { @numbers.next()?.0 }
+  fn next(edit self) -> Int? fails Overflow {
+    loop {
+      (number, _) = try @given_up.next()
+      if not @ledger.held.has(Progression.single(number)) { return number }
+    }
+  }
 }

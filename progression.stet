@@ -18,7 +18,7 @@ pub type Progression { pub readonly start: Int, pub readonly step: Int, pub read
 
 Progression is Equal
 
-pub type Invalid = step_not_positive | ends_before_start | parts_not_positive
+pub type Invalid = step_not_positive | ends_before_start | parts_not_positive | outside_pattern
 
 Invalid is Shown {
   fn text(self) -> Text {
@@ -26,6 +26,7 @@ Invalid is Shown {
       :step_not_positive => "a step has to be at least 1"
       :ends_before_start => "a progression can't end before it starts"
       :parts_not_positive => "a progression has to be divided into at least 1 part"
+      :outside_pattern => "only a number of a series' pattern can be restored to it"
     }
   }
 }

@@ -261,6 +261,22 @@ pub fn RepeatingMap.exceptions(
   @ledgers.get(series)?.exceptions(start, end)
 }
 
+// Gives one of its exceptions back to a series, as a key of its own, which is returned.
+pub fn RepeatingMap.restore(
+  edit self,
+  series: Series,
+  number: Int,
+  take value: V,
+) -> ignorable Progression? fails Invalid | Collision {
+  if not (try @pattern_of(series)).has(number) { fail Invalid.outside_pattern }
+  key = Progression.single(number)
+  if @first_collision(key) is some(collision) { fail collision }
+  @ledgers[series].restore(number)
+  @index.add(key)
+  @values[key] = Entry { series, value }
+  key
+}
+
 // Returns the earliest start, from `not_before` on, at which `Progression(start, step, end)` could
 // be inserted, or none if there's no such start. It fails if the earliest is past the largest Int.
 pub fn RepeatingMap.earliest_start(self, step: Int, not_before: Int = 0, end: Int? = none) -> Int?

@@ -1,4 +1,4 @@
-import repeating { Overflow, Progression, RepeatingMap }
+import repeating { Collision, Invalid, Overflow, Progression, RepeatingMap }
 
 const top = Int.max_value()
 const bottom = Int.min_value()
@@ -22,6 +22,8 @@ test "a removed part's numbers are exceptions, even past the largest Int" {
   map.divide(Progression(0, 2), 3)
   _ = map.remove(Progression(2, 6))
   expect (try map.exceptions(rota, end: 20)).list() == [2, 8, 14, 20]
+  map.restore(rota, 8, "extra")
+  expect (try map.exceptions(rota, end: 20)).list() == [2, 14, 20]
   expect (try map.exceptions(rota, top - 6, top)).list() == [top - 5]
 
   var rest = try map.exceptions(rota, top - 6)
@@ -61,4 +63,42 @@ test "a series is walked and cancelled without visiting the others" {
   }
 
   expect map.size() == 0
+}
+
+test "only a free number of the pattern can be restored" {
+  var map = RepeatingMap<Text>()
+  yoga = map.insert(Progression(0, 7), "yoga")
+  map.cut(14)
+  map.cut(35)
+  map.insert(Progression.single(14), "party")
+  expect map.restore(yoga, 14, "extra") fails Collision { number: 14, owner }
+    and owner == Progression.single(14)
+  expect map.restore(yoga, 21, "extra") fails Collision { number: 21, owner: own }
+    and own == Progression(21, 7, end: 28)
+  expect map.restore(yoga, 36, "extra") fails Invalid.outside_pattern
+  expect map.restore(yoga, 35, "extra") == Progression.single(35)
+  expect map.keys_of(yoga)?.size == 4 and map.series_of(35) == yoga
+  expect map.get(35) == "extra" and map.get(42) == "yoga"
+  expect (try map.exceptions(yoga)).list() == [14]
+}
+
+test "a restored number that's given up again is an exception just once" {
+  var map = RepeatingMap<Text>()
+  yoga = map.insert(Progression(0, 7), "yoga")
+  map.cut(14)
+  extra = try map.restore(yoga, 14, "extra")
+  if each(false, true) { map.divide(extra, 2) }
+  expect (try map.exceptions(yoga)).count() == 0
+  if each(false, true) { _ = map.cut(14) } else { _ = map.remove(extra) }
+  expect (try map.exceptions(yoga)).list() == [14]
+}
+
+test "an endless part's last Int can be restored, and its exceptions still go on" {
+  var map = RepeatingMap<Text>()
+  rota = map.insert(Progression(0, 1), "rota")
+  map.divide(Progression(0, 1), 2)
+  _ = map.remove(Progression(1, 2))
+  expect map.restore(rota, top, "last") == Progression.single(top)
+  expect (try map.exceptions(rota, top - 2, top)).list() == [top - 2]
+  expect (try map.exceptions(rota, top)).list() fails Overflow { number: 0x8000_0000_0000_0001 }
 }

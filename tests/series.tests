@@ -1,4 +1,4 @@
-import repeating { Progression, RepeatingMap, Series }
+import repeating { Collision, Progression, RepeatingMap, Series }
 
 fn yoga_with_holidays(edit map: RepeatingMap<Text>) -> Series {
   yoga = map.insert(Progression(0, 7), "yoga")
@@ -36,6 +36,7 @@ test "an ended series' handle isn't given out again, and no call accepts it" {
   expect map.pattern_of(first) is none and map.keys_of(first) is none
   expect map.set_all(first, "third") is none and map.cancel(first) is none
   expect map.exceptions(first) is none
+  expect map.restore(first, 5, "third") is none and map.restore(first, 6, "third") is none
   expect map.series_of(5) == second and map.get(5) == "second"
 }
 
@@ -65,5 +66,6 @@ test "a value that can't be copied can still be stored" {
   map.insert(Progression(1, 7), Ticket { seat: 2 })
   expect map.get(7)?.seat == 1 and map.walk(0, 7).map(slot => slot.value.seat) == [1, 2, 1]
   expect map.remove(Progression(1, 7))?.seat == 2
+  expect map.restore(series, 7, Ticket { seat: 3 }) fails Collision { number: 7, .. }
   expect map.cancel(series) == [Progression(0, 7)] and map.size() == 0
 }
