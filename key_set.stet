@@ -99,6 +99,18 @@ pub fn KeySet.first_collision(self, key: Progression) -> Collision? {
   }
 }
 
+// Returns the keys that share a number with `key`.
+pub fn KeySet.all_meeting(self, key: Progression) -> List<Progression> {
+  var met = List<Progression>(), cursor: Slot = (1, 0, key.start)
+  loop {
+    decreases @slots.entries().count(entry => entry.key >= cursor)
+
+    other = @first_from(cursor) else return met
+    if key.first_shared(other) is not none { met.push(other) }
+    cursor = next_slot(key, other)
+  }
+}
+
 // Whether there's a collision at or before each number that the two keys share.
 pub spec fn is_no_later(collision: Collision?, key: Progression, other: Progression) -> Bool {
   every n: i128 {

@@ -18,7 +18,12 @@ pub type Progression { pub readonly start: Int, pub readonly step: Int, pub read
 
 Progression is Equal
 
-pub type Invalid = step_not_positive | ends_before_start | parts_not_positive | outside_pattern
+pub type Invalid =
+  | step_not_positive
+  | ends_before_start
+  | parts_not_positive
+  | outside_pattern
+  | allowance_negative
 
 Invalid is Shown {
   fn text(self) -> Text {
@@ -27,6 +32,7 @@ Invalid is Shown {
       :ends_before_start => "a progression can't end before it starts"
       :parts_not_positive => "a progression has to be divided into at least 1 part"
       :outside_pattern => "only a number of a series' pattern can be restored to it"
+      :allowance_negative => "a booking can't be allowed fewer than 0 skips"
     }
   }
 }
@@ -209,6 +215,22 @@ pub spec fn Progression.is_cut_into(self, pieces: [Progression], number: Int) ->
       piece.covers(n) == (@covers(n) and if at < earlier { n < number } else { n > number })
     }
   }
+}
+
+// Returns what's left when some of its numbers, which are in ascending order, are cut out.
+pub fn without_each(whole: Progression, numbers: [Int]) -> List<Progression> fails Overflow {
+  var pieces: List<Progression> = [whole]
+  for number in numbers {
+    rest = pieces.pop() else panic("the last piece has the numbers that are still to be cut")
+    pieces.append(rest.without(number))
+  }
+
+  pieces
+}
+
+// Returns the largest Int that a key covers.
+pub fn last_int(key: Progression) -> Int {
+  key.last else Int(Int.max_value() - (i128(Int.max_value()) - key.start) % key.step)
 }
 
 // Returns one progression for the numbers of both, if each goes by `step` and `later` carries on

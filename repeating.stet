@@ -3,6 +3,7 @@
 
 pub module
 
+import ./clashes
 import ./footprint { Positive }
 import ./key_set { KeySet }
 import ./ledger { Ledger }
@@ -16,6 +17,7 @@ pub type Progression = progression.Progression
 pub type Invalid = progression.Invalid
 pub type Overflow = progression.Overflow
 pub type Collision = key_set.Collision
+pub type Clash = clashes.Clash
 pub type Exceptions = ledger.Exceptions
 
 // A handle to everything that's left of one insertion. It only means something to the map that gave
@@ -103,6 +105,36 @@ pub fn RepeatingMap.insert(edit self, key: Progression, take value: V) -> ignora
   @index.add(key)
   @values[key] = Entry { series, value }
   series
+}
+
+// A new series, and the numbers of its pattern that were already taken, in ascending order.
+pub data Booking { series: Series, skipped: List<Clash> }
+
+// Begins a series with all of a pattern's free numbers, in the keys that cutting out each clash
+// would leave. If more than `max_skips` clash, or none is free, it's refused as `insert` would be.
+pub fn RepeatingMap.insert_around<V: Owned + Copy>(
+  edit self,
+  pattern: Progression,
+  value: V,
+  max_skips: Int,
+) -> ignorable Booking fails Invalid | Collision | Overflow {
+  if max_skips < 0 { fail Invalid.allowance_negative }
+  skipped = clashes.to_skip(pattern, @index.all_meeting(pattern), max_skips) else {
+    fail @first_collision(pattern) else panic("a pattern is only refused for its clashes")
+  }
+
+  pieces = progression.without_each(pattern, skipped.map(clash => clash.number))
+  series = Series { serial: @next_serial }
+  @next_serial += 1
+  var booked = Ledger(pattern)
+  booked.replace(pattern, pieces, freed: skipped.map(clash => Progression.single(clash.number)))
+  @ledgers[series] = booked
+  for piece in pieces {
+    @index.add(piece)
+    @values[piece] = Entry { series, value }
+  }
+
+  Booking { series, skipped }
 }
 
 // Removes exactly this key and returns its value, or returns none if it isn't in the map.

@@ -20,6 +20,7 @@ expect "{Invalid.step_not_positive}" == "a step has to be at least 1"
 expect "{Invalid.ends_before_start}" == "a progression can't end before it starts"
 expect "{Invalid.parts_not_positive}" == "a progression has to be divided into at least 1 part"
 expect "{Invalid.outside_pattern}" == "only a number of a series' pattern can be restored to it"
+expect "{Invalid.allowance_negative}" == "a booking can't be allowed fewer than 0 skips"
 expect "{Overflow { number: i128(top) + 1 }}" == "9223372036854775808 is too large for an Int"
 
 test "a progression has the numbers that counting gives" (plain: Plain, number: Small) {
