@@ -6,24 +6,29 @@ import ./progression { Overflow, Progression }
 
 must only panic explicitly
 
+// `held` is empty until the pattern is first replaced, so that a plain insertion doesn't allocate
+// it.
+//
 // A restored number stays in the gaps, and a walk leaves it out. So a gap never has to be searched
 // for or split, which for an endless one could overflow.
 pub type Ledger { pub readonly pattern: Progression, held: Map<Progression, Origin>, gaps: Gaps }
 
 type Origin = booked | restored
 
-pub fn Ledger.new(pattern: Progression) -> Ledger {
-  Ledger { pattern, held: Map.of_pairs([(pattern, Origin.booked)]), gaps: Gaps() }
-}
+pub fn Ledger.new(pattern: Progression) -> Ledger { Ledger { pattern, held: Map(), gaps: Gaps() } }
 
-pub fn Ledger.is_empty(self) -> Bool { @held.is_empty() }
+pub fn Ledger.has_one_key(self) -> Bool { @held.size <= 1 }
 
 // Returns the keys in the order of their starts.
-pub fn Ledger.keys(self) -> List<Progression> { @held.keys().sorted_by(key => key.start) }
+pub fn Ledger.keys(self) -> List<Progression> {
+  if @held.is_empty() { return [@pattern] }
+  @held.keys().sorted_by(key => key.start)
+}
 
 // Replaces a key with pieces of it. `freed` has the rest of its numbers.
 pub fn Ledger.replace(edit self, key: Progression, pieces: [Progression], freed: [Progression]) {
-  origin = @held.swap_remove(key) else panic("the series has the key")
+  origin = @held.swap_remove(key) else :booked
+  @held.reserve(pieces.size)
   for piece in pieces { @held[piece] = origin }
   if origin is :restored { return }
   for gap in freed { @gaps.add(gap, @pattern.step) }

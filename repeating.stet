@@ -226,6 +226,7 @@ fn RepeatingMap.replace<V: Owned + Copy>(
 
   Entry { series, value } = @values.swap_remove(key) else panic("the key is in the map")
   @index.remove(key)
+  @values.reserve(pieces.size)
   for at, piece in pieces {
     invariant @has_replaced(old self, key, pieces[..at])
 
@@ -236,7 +237,7 @@ fn RepeatingMap.replace<V: Owned + Copy>(
   record_replacement(edit @ledgers, series, key, pieces, freed)
 }
 
-// Replaces a key in its series' ledger, and ends the series if that leaves it no key.
+// Replaces a key in its series' ledger, or ends the series if that would leave it no key.
 fn record_replacement(
   edit ledgers: Map<Series, Ledger>,
   series: Series,
@@ -245,8 +246,11 @@ fn record_replacement(
   freed: [Progression],
 ) {
   edit changed = ledgers.get(series) else panic("a key's series has a ledger")
-  changed.replace(key, pieces, freed)
-  if changed.is_empty() { ledgers.swap_remove(series) }
+  if pieces.is_empty() and changed.has_one_key() {
+    ledgers.swap_remove(series)
+  } else {
+    changed.replace(key, pieces, freed)
+  }
 }
 
 // Returns the series that holds a number, or none if the number is free.
