@@ -101,13 +101,33 @@ pub fn KeySet.first_collision(self, key: Progression) -> Collision? {
 
 // Returns the keys that share a number with `key`.
 pub fn KeySet.all_meeting(self, key: Progression) -> List<Progression> {
+  claim every other: Progression {
+    result.has(other) == (@holds(other) and not are_apart(key, other))
+  }
+
+  claim progression.are_all_apart(result)
+
   var met = List<Progression>(), cursor: Slot = (1, 0, key.start)
   loop {
+    invariant progression.are_all_apart(met)
+    invariant every found in met {
+      @holds(found) and not are_apart(key, found) and slot_of(found) < cursor
+    }
+
+    invariant every entry in @slots.entries() {
+      if entry.key < cursor { met.has(entry.value) or are_apart(key, entry.value) }
+    }
+
     decreases @slots.entries().count(entry => entry.key >= cursor)
 
     other = @first_from(cursor) else return met
     if key.first_shared(other) is not none { met.push(other) }
     cursor = next_slot(key, other)
+    prove every entry in @slots.entries() {
+      if slot_of(other) < entry.key < cursor { are_apart(key, entry.value) }
+    } by {
+      skipped_is_apart(key, other, entry.value)
+    }
   }
 }
 

@@ -2,7 +2,7 @@
 
 import ./gaps { Gaps }
 import ./merge { Merge }
-import ./progression { Overflow, Progression }
+import ./progression { Overflow, Progression, any_covers, are_apart, is_within }
 
 must only panic explicitly
 
@@ -12,41 +12,194 @@ must only panic explicitly
 // A restored number stays in the gaps, and a walk leaves it out. So a gap never has to be searched
 // for or split, which for an endless one could overflow.
 pub type Ledger { pub readonly pattern: Progression, held: Map<Progression, Origin>, gaps: Gaps }
+  claim every a, _ in @held {
+    every b, _ in @held { a == b or are_apart(a, b) }
+  }
+  claim every key, origin in @held { origin is :booked or key.last == key.start }
+  claim every key, origin in @held {
+    every n: i128 {
+      if key.covers(n) {
+        @pattern.covers(n) and @gaps.covers(n) == (origin is :restored)
+      }
+    }
+  }
+  claim every n: i128 {
+    if @gaps.covers(n) { @pattern.covers(n) and @held.size > 0 }
+  }
+  claim every n: i128 {
+    if @pattern.covers(n) and @held.size > 0 {
+      @gaps.covers(n) or any key: Progression { @held.has(key) and key.covers(n) }
+    }
+  }
 
 type Origin = booked | restored
 
-pub fn Ledger.new(pattern: Progression) -> Ledger { Ledger { pattern, held: Map(), gaps: Gaps() } }
+pub spec fn Ledger.has_key(self, key: Progression) -> Bool {
+  if @held.size == 0 { key == @pattern } else { @held.has(key) }
+}
 
-pub fn Ledger.has_one_key(self) -> Bool { @held.size <= 1 }
+pub spec fn Ledger.holds(self, number: Int) -> Bool {
+  any key: Progression { @has_key(key) and key.covers(number) }
+}
+
+pub fn Ledger.new(pattern: Progression) -> Ledger {
+  claim result.pattern == pattern
+    and every key: Progression { result.has_key(key) == (key == pattern) }
+
+  Ledger { pattern, held: Map(), gaps: Gaps() }
+}
+
+pub fn Ledger.has_one_key(self) -> Bool {
+  claim every key: Progression {
+    if @has_key(key) {
+      result == every other: Progression { other == key or not @has_key(other) }
+    }
+  }
+
+  prove if @held.size > 1 {
+    @has_key(@held.key_at(0)) and @has_key(@held.key_at(1)) and @held.key_at(0) != @held.key_at(1)
+  }
+
+  @held.size <= 1
+}
 
 // Returns the keys in the order of their starts.
 pub fn Ledger.keys(self) -> List<Progression> {
+  claim result.size > 0 and every key: Progression { result.has(key) == @has_key(key) }
+  claim every at in 1..result.size { result[at - 1].start < result[at].start }
+
   if @held.is_empty() { return [@pattern] }
-  @held.keys().sorted_by(key => key.start)
+  keys = @held.keys().sorted_by(key => key.start)
+  proof progression.starts_differ(keys)
+  keys
 }
 
 // Replaces a key with pieces of it. `freed` has the rest of its numbers.
 pub fn Ledger.replace(edit self, key: Progression, pieces: [Progression], freed: [Progression]) {
+  proved require @has_key(key), key.is_split_into(pieces, freed)
+  proved require pieces.size > 0 or any other: Progression { other != key and @has_key(other) }
+  claim @pattern == old @pattern
+  claim every other: Progression {
+    @has_key(other) == (pieces.has(other) or (other != key and (old self).has_key(other)))
+  }
+
+  prove every piece in pieces { key.last != key.start or piece.last == piece.start } by {
+    progression.part_of_single(key, piece)
+  }
+
   origin = @held.swap_remove(key) else :booked
   @held.reserve(pieces.size)
-  for piece in pieces { @held[piece] = origin }
+  for at, piece in pieces {
+    invariant every other: Progression {
+      @held.get(other)
+        == if pieces[..at].has(other) {
+          some(origin)
+        } else if other == key {
+          none
+        } else {
+          (old @held).get(other)
+        }
+    }
+
+    @held[piece] = origin
+  }
+
+  prove pieces.size == 0 or @held.has(pieces[0])
+  prove @held.size > 0
+  prove every piece in pieces {
+    every n: i128 {
+      if piece.covers(n) { key.covers(n) }
+    }
+  }
+
+  prove every a in pieces {
+    every b in pieces { a == b or are_apart(a, b) }
+  }
+
+  prove every other: Progression {
+    if (old @held).has(other) and other != key { are_apart(key, other) }
+  }
+
+  prove every a: Progression {
+    every b: Progression {
+      if @held.has(a) and @held.has(b) and a != b { are_apart(a, b) }
+    }
+  }
+
   if origin is :restored { return }
-  for gap in freed { @gaps.add(gap, @pattern.step) }
+  for at, gap in freed {
+    invariant every n: i128 {
+      @gaps.covers(n) == ((old @gaps).covers(n) or any_covers(freed[..at], n))
+    }
+
+    @gaps.add(gap, @pattern.step)
+  }
 }
 
 // Makes one of the exceptions a key.
-pub fn Ledger.restore(edit self, number: Int) { @held[Progression.single(number)] = :restored }
+pub fn Ledger.restore(edit self, number: Int) {
+  proved require @pattern.covers(number), not @holds(number)
+  claim @pattern == old @pattern
+  claim every key: Progression {
+    @has_key(key) == (key == Progression.single(number) or (old self).has_key(key))
+  }
+
+  @held[Progression.single(number)] = :restored
+}
 
 // The numbers of a series' pattern that it doesn't hold, in ascending order.
 pub type Exceptions { ledger: read Ledger, given_up: Merge }
+  claim every n: i128 {
+    @given_up.visits_left(n) <= if @ledger.gaps.covers(n) { 1 } else { 0 }
+  }
+
+// Whether the walk has yet to come to a number.
+pub spec fn Exceptions.has_left(self, number: Int) -> Bool {
+  @given_up.visits_left(number) > 0 and not @ledger.holds(number)
+}
+
+// Whether a number is the least that the walk has left.
+pub spec fn Exceptions.is_next(self, number: Int) -> Bool {
+  @has_left(number) and every n: i128 { n >= number or not @has_left(n) }
+}
 
 pub fn Ledger.exceptions(self, start: Int, end: Int?) -> Exceptions {
+  claim every n: i128 {
+    result.has_left(n)
+      == (@pattern.covers(n) and not @holds(n) and start <= n and is_within(n, end))
+  }
+
   Exceptions { ledger: self, given_up: @gaps.between(start, end) }
 }
 
 pub Exceptions is Iterator {
   fn next(edit self) -> Int? fails Overflow {
+    claim if fails overflow {
+      (old self).is_next(overflow.number) and overflow.number > Int.max_value()
+    }
+
+    claim if fails {
+      every n: i128 { @has_left(n) == (old self).has_left(n) }
+    }
+
+    claim if succeeds and result is none {
+      every n: i128 { not @has_left(n) and not (old self).has_left(n) }
+    }
+
+    claim if succeeds and result is some(found) {
+      (old self).is_next(found)
+        and every n: i128 { @has_left(n) == ((old self).has_left(n) and n != found) }
+    }
+
+    claim never panics
+
     loop {
+      invariant identical(@ledger, old @ledger)
+      invariant every n: i128 { @given_up.visits_left(n) <= (old @given_up).visits_left(n) }
+      invariant every n: i128 {
+        @ledger.holds(n) or @given_up.visits_left(n) == (old @given_up).visits_left(n)
+      }
+
       (number, _) = try @given_up.next()
       if not @ledger.held.has(Progression.single(number)) { return number }
     }

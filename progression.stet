@@ -84,6 +84,14 @@ pub spec fn any_covers(pieces: [Progression], number: Int) -> Bool {
   any piece in pieces { piece.covers(number) }
 }
 
+// Whether each of its numbers is in just one of `kept` and `freed`, which have no others.
+pub spec fn Progression.is_split_into(self, kept: [Progression], freed: [Progression]) -> Bool {
+  are_all_apart(kept) and are_all_apart(freed) and every n: i128 {
+    @covers(n) == (any_covers(kept, n) or any_covers(freed, n))
+      and not (any_covers(kept, n) and any_covers(freed, n))
+  }
+}
+
 // Whether a number goes to this part, when a progression's numbers are dealt to the parts in turn.
 pub spec fn Progression.deals(self, number: Int, part: Int, parts: Int) -> Bool {
   parts >= 1 and @covers(number) and (number - @start) / @step % parts == part
@@ -192,6 +200,10 @@ pub fn Progression.without(self, number: Int) -> List<Progression> fails Overflo
       and every n: i128 { any_covers(result, n) == (@covers(n) and n != number) }
   }
 
+  claim if succeeds {
+    every piece in result { @is_run(piece, [number]) }
+  }
+
   claim never panics
 
   if not @has(number) { return [self] }
@@ -219,8 +231,26 @@ pub spec fn Progression.is_cut_into(self, pieces: [Progression], number: Int) ->
 
 // Returns what's left when some of its numbers, which are in ascending order, are cut out.
 pub fn without_each(whole: Progression, numbers: [Int]) -> List<Progression> fails Overflow {
+  proved require every number in numbers { whole.covers(number) }
+  proved require every j in 0..numbers.size {
+    every i in 0..j { numbers[i] < numbers[j] }
+  }
+
+  claim if fails {
+    whole.last is none and any number in numbers { number + whole.step > Int.max_value() }
+  }
+
+  claim if succeeds { whole.is_cut_around(result, numbers) }
+
   var pieces: List<Progression> = [whole]
-  for number in numbers {
+  for at, number in numbers {
+    invariant whole.is_cut_around(pieces, numbers[..at])
+    invariant every n: i128 {
+      if whole.covers(n) and (at == 0 or n > numbers[at - 1]) {
+        pieces.size > 0 and pieces[pieces.size - 1].covers(n)
+      }
+    }
+
     rest = pieces.pop() else panic("the last piece has the numbers that are still to be cut")
     pieces.append(rest.without(number))
   }
@@ -228,8 +258,33 @@ pub fn without_each(whole: Progression, numbers: [Int]) -> List<Progression> fai
   pieces
 }
 
+// Whether the pieces have all of its numbers but those, and each is as long as it can be.
+pub spec fn Progression.is_cut_around(self, pieces: [Progression], numbers: [Int]) -> Bool {
+  are_all_apart(pieces)
+    and every n: i128 {
+      any_covers(pieces, n) == (@covers(n) and not is_among(n, numbers))
+    }
+    and every piece in pieces { @is_run(piece, numbers) }
+}
+
+// Whether a piece goes by the same step, and stops only at an end or at one of those numbers.
+pub spec fn Progression.is_run(self, piece: Progression, numbers: [Int]) -> Bool {
+  (piece.step == @step or piece.last == piece.start)
+    and (piece.start == @start or is_among(piece.start - @step, numbers))
+    and (piece.last == @last or (piece.last is some(last) and is_among(last + @step, numbers)))
+}
+
+pub spec fn is_among(n: Int, numbers: [Int]) -> Bool {
+  any number in numbers { number == n }
+}
+
 // Returns the largest Int that a key covers.
 pub fn last_int(key: Progression) -> Int {
+  claim key.covers(result) and (key.last == result or result + key.step > Int.max_value())
+  claim every n: Int {
+    if key.covers(n) and n != result { n + key.step <= result }
+  }
+
   key.last else Int(Int.max_value() - (i128(Int.max_value()) - key.start) % key.step)
 }
 
@@ -237,6 +292,10 @@ pub fn last_int(key: Progression) -> Int {
 // where `earlier` stops.
 pub fn joined(earlier: Progression, later: Progression, step: Int) -> Progression? {
   require step >= 1
+  claim if result is some(both) {
+    are_apart(earlier, later)
+      and every n: i128 { both.covers(n) == (earlier.covers(n) or later.covers(n)) }
+  }
 
   if i128(try earlier.last) + step != later.start { return none }
   if not (earlier.goes_by(step) and later.goes_by(step)) { return none }

@@ -1,7 +1,7 @@
 // Laws of the whole map. This file is only here for its proofs, and users can't import it.
 
 import ./progression
-import ./repeating { Overflow, Progression, RepeatingMap }
+import ./repeating { Overflow, Progression, RepeatingMap, Series }
 
 // This holds of every map, however it was built.
 pub proof fn no_number_has_two_owners(
@@ -90,4 +90,36 @@ pub spec fn is_faithful(map: RepeatingMap<Int>, seen: [Seen]) -> Bool {
       and map.get(each.number) == each.value
       and (at == 0 or seen[at - 1].number < each.number)
   }
+}
+
+// Every key is listed by exactly one series.
+pub proof fn a_key_has_one_series(map: RepeatingMap<Int>, key: Progression, series: Series) {
+  claim if map.has_key(key) { map.series_of(key.start) is not none }
+  claim (map.keys_of(series) is some(keys) and keys.has(key))
+    == (map.has_key(key) and map.series_of(key.start) == series)
+
+  prove key.covers(key.start)
+}
+
+// A series holds nothing outside its pattern, and each number in it is either held or comes up in
+// the walk of its exceptions, never both.
+pub proof fn a_pattern_is_held_or_excepted(map: RepeatingMap<Int>, series: Series, n: i128) {
+  spec is_walked = map.exceptions(series) is some(walk) and walk.has_left(n)
+  claim (map.pattern_of(series) is some(pattern) and pattern.covers(n))
+    == (map.holds(series, n) or is_walked)
+  claim not (map.holds(series, n) and is_walked)
+}
+
+// Each call on a series claims `differs_only_in`. So nobody else loses or gains a number by it, or
+// finds another value there.
+pub proof fn other_series_are_unharmed(
+  before: RepeatingMap<Int>,
+  after: RepeatingMap<Int>,
+  series: Series,
+  other: Series,
+  n: Int,
+) {
+  require after.differs_only_in(before, series), other != series
+  claim (after.series_of(n) == other) == (before.series_of(n) == other)
+  claim if before.series_of(n) == other { after.get(n) == before.get(n) }
 }

@@ -3,6 +3,8 @@
 
 pub module
 
+part proofs/repeating
+
 import ./clashes
 import ./footprint { Positive }
 import ./key_set { KeySet }
@@ -35,6 +37,24 @@ pub type RepeatingMap<V: Owned> {
   next_serial: Int,
 }
   claim every key: Progression { @index.holds(key) == @values.has(key) }
+  // Each key is in its own series' ledger, and in no other.
+  claim every key: Progression {
+    every series: Series {
+      is_listed(@ledgers, series, key) == (@values.get(key)?.series == series)
+    }
+  }
+  claim every series: Series {
+    if @ledgers.has(series) { series.serial < @next_serial }
+  }
+  // A handle stays given out, a pattern never changes, and an ended series never comes back.
+  claim every pub method except [value_of, get] {
+    every series: Series {
+      if (old self).has_issued(series) {
+        @has_issued(series)
+          and (@pattern_of(series) is none or @pattern_of(series) == (old self).pattern_of(series))
+      }
+    }
+  }
 
 pub fn RepeatingMap.new() -> RepeatingMap<V> {
   claim every key: Progression { not result.has_key(key) }
@@ -93,6 +113,10 @@ pub fn RepeatingMap.insert(edit self, key: Progression, take value: V) -> ignora
     @is_first_collision(key, found) and identical(self, old self)
   }
 
+  claim if succeeds {
+    @has_begun(old self, result, key) and @series_of_key(key) == result
+  }
+
   claim if succeeds { identical(@value_of(key), some(old value)) }
   claim every other: Progression {
     other == key or identical(@value_of(other), (old self).value_of(other))
@@ -118,23 +142,74 @@ pub fn RepeatingMap.insert_around<V: Owned + Copy>(
   value: V,
   max_skips: Int,
 ) -> ignorable Booking fails Invalid | Collision | Overflow {
+  spec is_allowed = max_skips >= 0 and (old self).fits_around(pattern, max_skips)
+  spec final = progression.last_int(pattern)
+  claim (fails Invalid) == (max_skips < 0)
+  claim if fails Invalid(reason) { reason == :allowance_negative }
+  claim (fails Collision) == (max_skips >= 0 and not is_allowed)
+  claim if fails Collision(found) { @is_first_collision(pattern, found) }
+  claim (fails Overflow) == (is_allowed and pattern.last is none and (old self).is_occupied(final))
+  claim if fails Overflow(overflow) { overflow.number == final + pattern.step }
+  claim if fails { identical(self, old self) } else { @has_begun(old self, result.series, pattern) }
+  claim if succeeds {
+    result.skipped.size <= max_skips and (old self).are_the_clashes(pattern, result.skipped)
+  }
+
+  claim if succeeds {
+    every n: i128 {
+      @holds(result.series, n) == (pattern.covers(n) and not (old self).is_occupied(n))
+    }
+  }
+
+  claim if succeeds {
+    every key: Progression {
+      if @series_of_key(key) == result.series {
+        identical(@value_of(key), some(value))
+          and pattern.is_run(key, result.skipped.map(clash => clash.number))
+      }
+    }
+  }
+
   if max_skips < 0 { fail Invalid.allowance_negative }
-  skipped = clashes.to_skip(pattern, @index.all_meeting(pattern), max_skips) else {
+  owners = @index.all_meeting(pattern)
+  proof owners_stand_for_map(self, pattern, owners, max_skips)
+  skipped = clashes.to_skip(pattern, owners, max_skips) else {
     fail @first_collision(pattern) else panic("a pattern is only refused for its clashes")
   }
 
   pieces = progression.without_each(pattern, skipped.map(clash => clash.number))
+  freed = skipped.map(clash => Progression.single(clash.number))
+  prove @are_the_clashes(pattern, skipped)
+  proof clashes.cut_frees_the_taken(pattern, owners, skipped, pieces, freed)
+  Booking { series: @begin_in_pieces(pattern, value, pieces, freed), skipped }
+}
+
+// Begins a series with just some pieces of its pattern. `freed` has the other numbers.
+fn RepeatingMap.begin_in_pieces<V: Owned + Copy>(
+  edit self,
+  pattern: Progression,
+  value: V,
+  pieces: [Progression],
+  freed: [Progression],
+) -> Series {
+  proved require pieces.size > 0, pattern.is_split_into(pieces, freed)
+  proved require every n: i128 { not (any_covers(pieces, n) and @is_occupied(n)) }
+  claim @has_begun(old self, result, pattern)
+  claim every key: Progression { (@series_of_key(key) == result) == pieces.has(key) }
+  claim every piece in pieces { identical(@value_of(piece), some(value)) }
+  claim every n: i128 { @holds(result, n) == any_covers(pieces, n) }
+
+  prove every piece in pieces {
+    @fits(piece) and piece.covers(piece.start) and not @has_key(piece)
+  }
+
   series = Series { serial: @next_serial }
   @next_serial += 1
   var booked = Ledger(pattern)
-  booked.replace(pattern, pieces, freed: skipped.map(clash => Progression.single(clash.number)))
+  booked.replace(pattern, pieces, freed)
   @ledgers[series] = booked
-  for piece in pieces {
-    @index.add(piece)
-    @values[piece] = Entry { series, value }
-  }
-
-  Booking { series, skipped }
+  store_each(edit @index, edit @values, pieces, Entry { series, value })
+  series
 }
 
 // Removes exactly this key and returns its value, or returns none if it isn't in the map.
@@ -142,6 +217,16 @@ pub fn RepeatingMap.remove(edit self, key: Progression) -> V? {
   claim identical(result, (old self).value_of(key)) and not @has_key(key)
   claim every other: Progression {
     other == key or identical(@value_of(other), (old self).value_of(other))
+  }
+
+  claim if (old self).series_of_key(key) is some(series) {
+    @differs_only_in(old self, series)
+  } else {
+    identical(self, old self)
+  }
+
+  claim every other: Progression {
+    other == key or @series_of_key(other) == (old self).series_of_key(other)
   }
 
   claim never panics
@@ -217,24 +302,66 @@ fn RepeatingMap.replace<V: Owned + Copy>(
   pieces: [Progression],
   freed: [Progression],
 ) {
-  proved require @has_key(key), are_all_apart(pieces)
-  proved require every n: i128 {
-    if any_covers(pieces, n) { key.covers(n) }
+  proved require @has_key(key), key.is_split_into(pieces, freed)
+  claim @has_replaced(old self, key, pieces) and @next_serial == old @next_serial
+  claim every series: Series {
+    @pattern_of(series) is none or @pattern_of(series) == (old self).pattern_of(series)
   }
 
-  claim @has_replaced(old self, key, pieces)
+  prove every piece in pieces {
+    piece.covers(piece.start) and every n: i128 {
+      if piece.covers(n) { key.covers(n) }
+    }
+  }
 
-  Entry { series, value } = @values.swap_remove(key) else panic("the key is in the map")
+  prove every other: Progression {
+    if @has_key(other) and other != key { are_apart(key, other) and not pieces.has(other) }
+  }
+
+  entry = @values.swap_remove(key) else panic("the key is in the map")
   @index.remove(key)
-  @values.reserve(pieces.size)
-  for at, piece in pieces {
-    invariant @has_replaced(old self, key, pieces[..at])
+  store_each(edit @index, edit @values, pieces, entry)
+  record_replacement(edit @ledgers, entry.series, key, pieces, freed)
+}
 
-    @index.add(piece)
-    @values[piece] = Entry { series, value }
+// Stores a copy of an entry under each of the keys.
+fn store_each<V: Owned + Copy>(
+  edit index: KeySet,
+  edit values: Map<Progression, Entry<V>>,
+  keys: [Progression],
+  entry: Entry<V>,
+) {
+  proved require are_all_apart(keys)
+  proved require every key in keys {
+    every other: Progression {
+      if index.holds(other) { are_apart(key, other) }
+    }
   }
 
-  record_replacement(edit @ledgers, series, key, pieces, freed)
+  claim every key: Progression {
+    index.holds(key) == (keys.has(key) or (old index).holds(key))
+  }
+
+  claim every key: Progression {
+    identical(values.get(key), if keys.has(key) { some(entry) } else { (old values).get(key) })
+  }
+
+  values.reserve(keys.size)
+  for at, key in keys {
+    invariant every other: Progression {
+      index.holds(other) == (keys[..at].has(other) or (old index).holds(other))
+    }
+
+    invariant every other: Progression {
+      identical(
+        values.get(other),
+        if keys[..at].has(other) { some(entry) } else { (old values).get(other) },
+      )
+    }
+
+    index.add(key)
+    values[key] = entry
+  }
 }
 
 // Replaces a key in its series' ledger, or ends the series if that would leave it no key.
@@ -245,6 +372,20 @@ fn record_replacement(
   pieces: [Progression],
   freed: [Progression],
 ) {
+  proved require is_listed(ledgers, series, key), key.is_split_into(pieces, freed)
+  claim every other: Series {
+    other == series or identical(ledgers.get(other), (old ledgers).get(other))
+  }
+
+  claim if ledgers.get(series) is some(after) {
+    after.pattern == (old ledgers).get(series)?.pattern
+  }
+
+  claim every other: Progression {
+    is_listed(ledgers, series, other)
+      == (pieces.has(other) or (other != key and is_listed(old ledgers, series, other)))
+  }
+
   edit changed = ledgers.get(series) else panic("a key's series has a ledger")
   if pieces.is_empty() and changed.has_one_key() {
     ledgers.swap_remove(series)
@@ -255,6 +396,9 @@ fn record_replacement(
 
 // Returns the series that holds a number, or none if the number is free.
 pub fn RepeatingMap.series_of(self, number: Int) -> Series? {
+  claim (result is none) == not @is_occupied(number)
+  claim every series: Series { (result == series) == @holds(series, number) }
+
   @values.get(try @owner(number))?.series
 }
 
@@ -265,6 +409,15 @@ pub fn RepeatingMap.pattern_of(self, series: Series) -> Progression? {
 
 // Returns the keys that a series has now, in the order of their starts.
 pub fn RepeatingMap.keys_of(self, series: Series) -> List<Progression>? {
+  claim (result is none) == (@pattern_of(series) is none)
+  claim every key: Progression {
+    (result is some(keys) and keys.has(key)) == (@series_of_key(key) == series)
+  }
+
+  claim if result is some(keys) {
+    keys.size > 0 and every at in 1..keys.size { keys[at - 1].start < keys[at].start }
+  }
+
   @ledgers.get(series)?.keys()
 }
 
@@ -274,15 +427,49 @@ pub fn RepeatingMap.set_all<V: Owned + Copy>(
   series: Series,
   value: V,
 ) -> ignorable Size? {
+  claim result == (old self).keys_of(series)?.size
+  claim if result is none { identical(self, old self) } else { @differs_only_in(old self, series) }
+  claim every key: Progression { @series_of_key(key) == (old self).series_of_key(key) }
+  claim every key: Progression {
+    if @series_of_key(key) == series { identical(@value_of(key), some(value)) }
+  }
+
   keys = try @keys_of(series)
-  for key in keys { @values[key] = Entry { series, value } }
+  for at, key in keys {
+    invariant every other: Progression {
+      identical(
+        @values.get(other),
+        if keys[..at].has(other) {
+          some(Entry { series, value })
+        } else {
+          (old @values).get(other)
+        },
+      )
+    }
+
+    @values[key] = Entry { series, value }
+  }
+
   keys.size
 }
 
 // Ends a series by removing all of its keys, and returns them in the order of their starts.
 pub fn RepeatingMap.cancel(edit self, series: Series) -> ignorable List<Progression>? {
+  claim result == (old self).keys_of(series) and @keys_of(series) is none
+  claim if result is none { identical(self, old self) } else { @differs_only_in(old self, series) }
+
   keys = try @keys_of(series)
-  for key in keys { _ = @remove(key) }
+  for at, key in keys {
+    invariant @differs_only_in(old self, series)
+    invariant every other: Progression {
+      if @series_of_key(other) == series { keys[at..].has(other) }
+    }
+
+    _ = @remove(key)
+  }
+
+  // A series that hadn't ended would have a first key.
+  prove if @keys_of(series) is some(left) { @series_of_key(left[0]) == series }
   keys
 }
 
@@ -294,6 +481,13 @@ pub fn RepeatingMap.exceptions(
   start: Int = Int.min_value(),
   end: Int? = none,
 ) -> Exceptions? {
+  claim (result is none) == (@pattern_of(series) is none)
+  claim if result is some(walk) {
+    every n: i128 {
+      walk.has_left(n) == (@is_exception(series, n) and start <= n and is_within(n, end))
+    }
+  }
+
   @ledgers.get(series)?.exceptions(start, end)
 }
 
@@ -304,6 +498,23 @@ pub fn RepeatingMap.restore(
   number: Int,
   take value: V,
 ) -> ignorable Progression? fails Invalid | Collision {
+  spec pattern = (old self).pattern_of(series)
+  spec is_in_pattern = pattern is some(whole) and whole.covers(number)
+  claim (succeeds and result is none) == (pattern is none)
+  claim (fails Invalid) == (pattern is not none and not is_in_pattern)
+  claim if fails Invalid(reason) { reason == :outside_pattern }
+  claim (fails Collision) == (is_in_pattern and (old self).is_occupied(number))
+  claim if fails Collision(found) { found.number == number and @owner(number) == found.owner }
+  claim if succeeds and result is some(key) {
+    key == Progression.single(number)
+      and @series_of_key(key) == series
+      and identical(@value_of(key), some(old value))
+      and @differs_only_in(old self, series)
+      and every other: Progression { other == key or @agrees_on(old self, other) }
+  } else {
+    identical(self, old self)
+  }
+
   if not (try @pattern_of(series)).has(number) { fail Invalid.outside_pattern }
   key = Progression.single(number)
   if @first_collision(key) is some(collision) { fail collision }
@@ -473,7 +684,7 @@ pub spec fn RepeatingMap.is_earliest_start(
     and every earlier in not_before..start { not @has_room(earlier, step, end) }
 }
 
-// Whether this is the map `before`, with one key's value moved to each of the pieces.
+// Whether this is the map `before`, with one key's value and series moved to each of the pieces.
 pub spec fn RepeatingMap.has_replaced(
   self,
   before: RepeatingMap<V>,
@@ -483,12 +694,84 @@ pub spec fn RepeatingMap.has_replaced(
   every other: Progression {
     if pieces.has(other) {
       identical(@value_of(other), before.value_of(key))
+        and @series_of_key(other) == before.series_of_key(key)
     } else if other == key {
       not @has_key(other)
     } else {
-      identical(@value_of(other), before.value_of(other))
+      @agrees_on(before, other)
     }
   }
+}
+
+// Whether a key has the same value and series in both maps, or is in neither.
+pub spec fn RepeatingMap.agrees_on(self, before: RepeatingMap<V>, key: Progression) -> Bool {
+  identical(@value_of(key), before.value_of(key))
+    and @series_of_key(key) == before.series_of_key(key)
+}
+
+pub spec fn RepeatingMap.series_of_key(self, key: Progression) -> Series? {
+  @values.get(key)?.series
+}
+
+spec fn is_listed(ledgers: Map<Series, Ledger>, series: Series, key: Progression) -> Bool {
+  ledgers.get(series) is some(found) and found.has_key(key)
+}
+
+pub spec fn RepeatingMap.holds(self, series: Series, number: Int) -> Bool {
+  any key: Progression { @series_of_key(key) == series and key.covers(number) }
+}
+
+pub spec fn RepeatingMap.is_exception(self, series: Series, number: Int) -> Bool {
+  @pattern_of(series) is some(pattern) and pattern.covers(number) and not @holds(series, number)
+}
+
+// Whether a handle is used up, even if its series has ended.
+pub spec fn RepeatingMap.has_issued(self, series: Series) -> Bool { series.serial < @next_serial }
+
+// Whether every other series has the pattern, the keys and the values that it had in `before`.
+pub spec fn RepeatingMap.differs_only_in(self, before: RepeatingMap<V>, series: Series) -> Bool {
+  every other: Series {
+    other == series or @pattern_of(other) == before.pattern_of(other)
+  }
+    and every key: Progression {
+      if (@series_of_key(key) else series) != series
+          or (before.series_of_key(key) else series) != series {
+        @agrees_on(before, key)
+      }
+    }
+}
+
+// Whether this is the map `before` with one more series, whose handle is new.
+pub spec fn RepeatingMap.has_begun(
+  self,
+  before: RepeatingMap<V>,
+  series: Series,
+  pattern: Progression,
+) -> Bool {
+  @has_issued(series)
+    and not before.has_issued(series)
+    and @pattern_of(series) == pattern
+    and @differs_only_in(before, series)
+}
+
+// Whether at most `max_skips` of a pattern's Ints are taken, and some number of it is free. A clash
+// past the largest Int is between endless keys, which go on clashing forever.
+pub spec fn RepeatingMap.fits_around(self, pattern: Progression, max_skips: Int) -> Bool {
+  range_list(pattern.start, Int.max_value() + 1).count(n => pattern.covers(n) and @is_occupied(n))
+      <= max_skips
+    and every n: i128 {
+      if pattern.covers(n) and @is_occupied(n) { n <= Int.max_value() }
+    }
+    and any n: i128 { pattern.covers(n) and not @is_occupied(n) }
+}
+
+// Whether these are exactly a pattern's taken numbers, in ascending order and with their owners.
+pub spec fn RepeatingMap.are_the_clashes(self, pattern: Progression, skipped: [Clash]) -> Bool {
+  clashes.are_ascending(skipped)
+    and every clash in skipped { @has_key(clash.owner) and clash.owner.covers(clash.number) }
+    and every n: i128 {
+      (pattern.covers(n) and @is_occupied(n)) == any clash in skipped { clash.number == n }
+    }
 }
 
 pub spec fn Walk.reads_from(self, map: RepeatingMap<V>) -> Bool { identical(@map, map) }

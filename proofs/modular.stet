@@ -100,3 +100,25 @@ pub proof fn inverse_exists(step: Int, size: Int) {
   spec inverse = residue(found.y * scale, cycle)
   prove lands(cycle - 1, unit % cycle, cycle, 0, inverse)
 }
+
+// A common multiple of two numbers, times their gcd, is a multiple of their product.
+pub proof fn product_divides(larger: Int, smaller: Int, common: Int, multiple: Int) {
+  require 1 <= smaller <= larger <= Int.max_value(), multiple % larger == 0, multiple % smaller == 0
+  require every d: Int {
+    if d > 0 and larger % d == 0 and smaller % d == 0 { common % d == 0 }
+  }
+
+  claim multiple * common % (larger * smaller) == 0
+
+  spec found = if smaller < larger {
+    bezout(larger, smaller)
+  } else {
+    Bezout { divisor: larger, x: 1, y: 0 }
+  }
+
+  if smaller < larger { bezout_identity(larger, smaller) }
+  prove common % found.divisor == 0
+  spec times = multiple / smaller * found.x + multiple / larger * found.y
+  prove multiple * found.divisor == larger * smaller * times
+  is_multiple(multiple * common, larger * smaller, times * (common / found.divisor))
+}

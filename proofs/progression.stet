@@ -72,3 +72,14 @@ pub proof fn starts_differ(keys: [Progression]) {
 
   prove every key in keys { key.covers(key.start) }
 }
+
+pub proof fn part_of_single(whole: Progression, piece: Progression) {
+  require every n: i128 {
+    if piece.covers(n) { whole.covers(n) }
+  }
+
+  claim if whole.last == whole.start { piece.last == piece.start }
+
+  prove piece.covers(piece.start)
+  prove piece.last == piece.start or piece.covers(piece.last else (piece.start + piece.step))
+}

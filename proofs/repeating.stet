@@ -1,0 +1,29 @@
+part of repeating
+
+// A booking only has to look at the keys that meet its pattern.
+proof fn owners_stand_for_map<V: Owned>(
+  map: RepeatingMap<V>,
+  pattern: Progression,
+  owners: [Progression],
+  max_skips: Int,
+) {
+  require every key: Progression {
+    owners.has(key) == (map.has_key(key) and not are_apart(pattern, key))
+  }
+
+  claim every n: i128 {
+    if pattern.covers(n) { any_covers(owners, n) == map.is_occupied(n) }
+  }
+
+  claim clashes.is_bookable(pattern, owners, max_skips) == map.fits_around(pattern, max_skips)
+
+  prove every n: i128 {
+    if pattern.covers(n) { any_covers(owners, n) == map.is_occupied(n) }
+  }
+
+  count_same(
+    range_list(pattern.start, Int.max_value() + 1),
+    n => pattern.covers(n) and any_covers(owners, n),
+    n => pattern.covers(n) and map.is_occupied(n),
+  )
+}
