@@ -72,10 +72,40 @@ fn divided(a: Int, b: Int) {
   timed("find a start for {b} past a divided {a}", () => map.earliest_start(b) == whole)
 }
 
+fn many_series(count: Int) {
+  var map = RepeatingMap<Int>()
+  handles = List.filled_by(count, phase => map.insert(Progression(phase, count), phase))
+  timed("cut, walk and cancel {count} series", () => {
+    for phase in 0..count { map.cut(phase + 2 * count) }
+    handles.all(series => map.exceptions(series)?.count() == 1 and map.cancel(series)?.size == 2)
+  })
+}
+
+fn many_clashes(count: Int) {
+  var map = RepeatingMap<Int>()
+  other = map.insert(Progression(500, 1000, end: 1000 * count), 0)
+  timed(
+    "book around {count} clashes",
+    () => map.insert_around(Progression(0, 1), 1, count).skipped.size == count,
+  )
+
+  series = map.series_of(0) else panic("it was booked")
+  map.cancel(other)
+  timed("walk those exceptions", () => map.exceptions(series)?.count() == count)
+  timed(
+    "restore them",
+    () => shuffled(count).all(n => map.restore(series, 1000 * n + 500, 2) is not none),
+  )
+  timed("set the series' value", () => map.set_all(series, 3) == 2 * count + 1)
+  timed("cancel it", () => map.cancel(series) is not none and map.size() == 0)
+}
+
 fn main() {
   one_step(1_000_000)
   many_cuts(300_000)
   many_steps(5_000)
   short_keys(20_000)
   divided(1_000_000_007, 1_618_033_989)
+  many_series(100_000)
+  many_clashes(1_000_000)
 }

@@ -1,3 +1,4 @@
+import bytes
 import repeating { Collision, Progression, RepeatingMap, Series }
 
 fn yoga_with_holidays(edit map: RepeatingMap<Text>) -> Series {
@@ -68,4 +69,24 @@ test "a value that can't be copied can still be stored" {
   expect map.remove(Progression(1, 7))?.seat == 2
   expect map.restore(series, 7, Ticket { seat: 3 }) fails Collision { number: 7, .. }
   expect map.cancel(series) == [Progression(0, 7)] and map.size() == 0
+}
+
+test "a value that's none is still a value" {
+  var map = RepeatingMap<Int?>()
+  map.insert(Progression(0, 7), none)
+  map.cut(0)
+  expect map.get(7) is some(none) and map.remove(Progression(7, 7)) is some(none)
+}
+
+test "neither passing occurrences nor ended series use up memory" {
+  var map = RepeatingMap<Int>()
+  map.insert(Progression(0, 7), 0)
+  for week in 0..10_000 {
+    map.cut(7 * week)
+    map.cancel(map.insert(Progression(7 * week + 1, 7), 1))
+    map.insert(Progression.single(7 * week), 2)
+    map.cut(7 * week)
+  }
+
+  expect try bytes.memory_size(map) < 2000
 }
