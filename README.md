@@ -33,7 +33,7 @@ number has a `step` of 1. Keys also work without a map: see `has`, `first_from`,
 ## The map
 | Call | What it does |
 |-|-|
-| `insert(key, value)` | Stores a value, or fails with a `Collision` that has the first shared `number` and its `owner`. |
+| `insert(key, value)` | Stores a value and returns its new `Series`, or fails with a `Collision` that has the first shared `number` and its `owner`. |
 | `first_collision(key)` | Returns that collision, if there is one, without inserting. |
 | `owner(number)`, `get(number)` | Return the key that covers a number, or its value, which you can change in place. |
 | `has_key(key)`, `value_of(key)`, `remove(key)` | Work on exactly that key. |
@@ -48,8 +48,58 @@ fails changes nothing. A step or a count of parts below 1, or an end before a ke
 with `Invalid`. But dividing a key that isn't in the map returns none, whatever the count.
 
 **Overflow.** A key with no end goes on past the largest Int. So a collision's number is an i128,
-which always holds it exactly. If a cut, a division, a walk or a search needs a start, a step or a
-number that an Int can't hold, it fails with `Overflow`.
+which always holds it exactly, and two endless keys collide even if they first meet out there. If a
+cut, a division, a booking, a walk or a search needs a start, a step or a number that an Int can't
+hold, it fails with `Overflow`.
+
+## Series
+Each insertion begins a *series*, whose *pattern* is the inserted progression. The parts that cuts
+and divisions make stay in it. Its *exceptions* are the numbers of its pattern that it doesn't hold
+now, whether they were cut, skipped or in a removed part, and whoever owns them since.
+
+Here is a term's class with holidays, where the numbers are days:
+
+```stet
+import local/repeating { Progression, RepeatingMap }
+
+fn main() {
+  var hall = RepeatingMap<Text>()
+  hall.insert(Progression(33, 1, end: 37), "half-term fair")
+
+  // Book twelve weeks, as long as no more than two are taken.
+  booking = hall.insert_around(Progression(0, 7, end: 77), "yoga", max_skips: 2)
+  for clash in booking.skipped { Console.print("No class on day {clash.number}") }  // 35
+
+  yoga = booking.series
+  for holiday in [14, 56] { hall.cut(holiday) }
+  hall.restore(yoga, 56, "yoga")  // That holiday was called off.
+
+  if hall.exceptions(yoga) is some(days) { Console.print("Off: {days.list()}") }  // [14, 35]
+
+  hall.set_all(yoga, "pilates")
+  hall.cancel(yoga)  // Only the fair is left.
+}
+```
+
+| Call | What it does |
+|-|-|
+| `insert_around(pattern, value, max_skips)` | Begins a series with all the pattern's free numbers, in the keys that cutting out each clash would leave. Returns a `Booking` with the `series`, and each `skipped` `number` with its `owner`, in ascending order. |
+| `series_of(number)` | Returns the series that holds a number, or none if it's free. |
+| `pattern_of(series)`, `keys_of(series)` | Return its pattern, or its present keys by their starts. |
+| `set_all(series, value)` | Gives each of its keys a copy of the value, and returns how many that is. |
+| `cancel(series)` | Removes all its keys, and returns them by their starts. |
+| `exceptions(series, start, end)` | Walks its exceptions, which may be endless. The order, the optional bounds and overflow are as in `walk`. |
+| `restore(series, number, value)` | Makes an exception a one-number key of the series, which is returned. It fails with `Invalid` outside the pattern, and otherwise with a `Collision` if any key owns the number. |
+
+If more than `max_skips` numbers clash, or none is free, `insert_around` fails with the `Collision`
+that `insert` would. Two endless keys that meet clash forever, so no allowance covers that. A
+negative one is `Invalid`.
+
+A `Series` is a handle that you can ignore, keep, compare or use as a Map's key. A map never gives
+out the same one twice, and it means nothing in another map. A series ends when it has no key left.
+Any call with its handle then returns none and changes nothing.
+
+Only `cut`, `divide`, `insert_around` and `set_all` need values that can be copied.
 
 ## Speed
 bench/main.stet times the map at large sizes.
@@ -59,7 +109,16 @@ bench/main.stet times the map at large sizes.
   however far off its keys are, and for each of those keys that's within the new one's span. At worst
   that's every key, as when an endless key goes in among many single numbers.
 - A walk starts by visiting every key, and then takes a heap operation for each number.
-- A division builds all of its parts, at about 150 bytes each, and has no limit on their count.
+- A division builds all of its parts, at about 200 bytes each, and has no limit on their count. So a
+  count in the billions runs out of memory.
+- `insert_around` searches as an insertion does, and counts the clashes by arithmetic, so it fails
+  at once however many there are. If it succeeds, each skip takes about 1 µs and 300 bytes, and only
+  your allowance limits them.
+- `keys_of`, `set_all` and `cancel` visit only that series' keys. A walk of its exceptions starts by
+  visiting each stretch or part that it has given up, and then takes a heap operation for each
+  exception or restored number.
+- Cutting each occurrence of an undivided series as it passes takes no more memory as time goes on.
+  An ended series takes none, though the map's tables keep their capacity for later use.
 - `earliest_start` skips blocked stretches by arithmetic, and treats keys with the same step as one.
   It usually takes from one to 65 passes over the keys, at about a second a pass for a million. But
   it solves a covering problem, for which no method is known that's always fast, and it has no time
@@ -84,6 +143,19 @@ bench/main.stet times the map at large sizes.
 - `insert` accepts the start that `earliest_start` suggests, and refuses every earlier one from
   `not_before` on. None means that no start would ever fit, and an `Overflow` names the earliest,
   which is past the largest Int. The search always ends.
+- Every key belongs to exactly one series, and the parts of a cut or a division stay in it. Each
+  number of a pattern is either held by its series or one of its exceptions, never both, and the
+  series holds nothing else. `series_of` finds the holder, and `keys_of` lists its keys in order.
+- A handle is never given out twice, and a pattern never changes. A series ends exactly when it has
+  no key left, and stays ended. Calls with its handle then return none and change nothing.
+- `set_all` sets each of a series' values, and `cancel` removes and returns all its keys. `restore`
+  adds just the one key, and fails exactly if the number is outside the pattern or owned.
+- Nothing done to one series, including booking it, changes another's numbers or values.
+- Each step of a walk of exceptions gives the least one in its range that it hasn't given yet. It
+  ends only if none is left, and fails only if the next is past the largest Int, which it names.
+- `insert_around` skips exactly the numbers that were taken, never more than allowed, and lists them
+  in order with their owners. The new series holds all the rest, in keys that break only at a skip.
+  It fails in just the cases given above, and then changes nothing.
 - `keys` lists each key once, in the order of their starts, and `size` counts them.
 - No arithmetic overflows unreported. A cut's or a division's `Overflow` names a start or a step
   that a part would have needed, and a bad key or count of parts gets the `Invalid` that says why.
@@ -92,11 +164,14 @@ bench/main.stet times the map at large sizes.
 
 **Where the proofs stop.** The map's proofs are checked with Int values. They don't say how long a
 call takes, or cover running out of memory. For calls other than those just listed, they're about
-calls that don't panic. The map's `insert`, `cut` and `divide` have two panics left: the index stops
-at 2^48 keys, and a cut or a division checks that the key being replaced is still in the map.
+calls that don't panic. The panics that are left are that the index stops at 2^48 keys, that handles
+stop after 2^63 insertions, and a few checks of the map's own bookkeeping, such as that the key being
+replaced is still there.
 
 ## What's only tested
 - Speed: that a distant collision is found at once, and that `earliest_start` skips long blocked
   stretches, even of a key that's in many pieces. The tests have cases that would run out of time
-  otherwise.
+  otherwise. So do those that clashes and exceptions are found without stepping through the numbers
+  between them, and that a call on one series doesn't visit the others.
+- Memory: that ended series, and occurrences that are cut as they pass, don't use it up.
 - Values other than Ints, edits in place, the defaults of optional arguments, and the messages.
