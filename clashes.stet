@@ -84,7 +84,6 @@ fn list_clashes(pattern: Progression, owners: [Progression]) -> List<Clash> {
 
   var clashes = List<Clash>()
   for at, owner in owners {
-    invariant clashes.size == count_taken(pattern, owners[..at])
     invariant are_all_clashes(clashes, pattern, owners[..at])
     invariant clashes.all_distinct(clash => clash.number)
 
@@ -104,9 +103,6 @@ fn can_skip(pattern: Progression, owners: [Progression], max_skips: Int) -> Bool
   var taken = i128(0)
   for at, owner in owners {
     invariant 0 <= taken <= max_skips and taken == count_taken(pattern, owners[..at])
-    invariant every n: i128 {
-      if pattern.covers(n) and any_covers(owners[..at], n) { n <= Int.max_value() }
-    }
 
     proof counts_add_up(pattern, owners, at, Int.max_value() + 1)
     taken += count_shared(pattern, owner) else return false

@@ -43,9 +43,7 @@ fn with_neighbors_joined(pieces: [Progression], step: Positive) -> List<Progress
   claim every n: i128 { times_covered(result, n) == times_covered(pieces, n) }
 
   var runs = List<Progression>()
-  for at, piece in pieces {
-    invariant every n: i128 { times_covered(runs, n) == times_covered(pieces[..at], n) }
-
+  for piece in pieces {
     if runs.last() is some(previous) and progression.joined(previous, piece, step) is some(run) {
       runs[runs.size - 1] = run
     } else {
@@ -64,7 +62,6 @@ pub fn Gaps.between(self, start: Int, end: Int?) -> Merge {
 
   var numbers = Merge(end)
   for at, piece in @pieces {
-    invariant numbers.ends_at(end)
     invariant every n: i128 {
       numbers.visits_left(n)
         == if start <= n and is_within(n, end) { times_covered(@pieces[..at], n) } else { 0 }

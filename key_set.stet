@@ -109,7 +109,6 @@ pub fn KeySet.all_meeting(self, key: Progression) -> List<Progression> {
 
   var met = List<Progression>(), cursor: Slot = (1, 0, key.start)
   loop {
-    invariant progression.are_all_apart(met)
     invariant every found in met {
       @holds(found) and not are_apart(key, found) and slot_of(found) < cursor
     }

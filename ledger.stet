@@ -56,10 +56,6 @@ pub fn Ledger.has_one_key(self) -> Bool {
     }
   }
 
-  prove if @held.size > 1 {
-    @has_key(@held.key_at(0)) and @has_key(@held.key_at(1)) and @held.key_at(0) != @held.key_at(1)
-  }
-
   @held.size <= 1
 }
 

@@ -68,19 +68,8 @@ pub fn list_shared(a: Progression, b: Progression) -> List<Int> {
   while next <= (overlap.end else Int.max_value()) {
     invariant next == overlap.first + overlap.period * numbers.size
       and is_term(overlap.first, overlap.period, next)
-    invariant numbers.size == 0 or next - overlap.period <= (overlap.end else Int.max_value())
     invariant every n: Int { numbers.has(n) == (overlap.covers(n) and n < next) }
-    invariant every j in 0..numbers.size {
-      numbers[j] < next and every i in 0..j { numbers[i] < numbers[j] }
-    }
 
-    prove every n: Int {
-      if overlap.covers(n) and n > next { n >= next + overlap.period }
-    } by {
-      progression.terms_are_apart(overlap.first, overlap.period, next, n)
-    }
-
-    proof progression.term_after(overlap.first, overlap.period, next, 1)
     numbers.push(Int(next))
     next += overlap.period
   }

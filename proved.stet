@@ -97,8 +97,6 @@ pub proof fn a_key_has_one_series(map: RepeatingMap<Int>, key: Progression, seri
   claim if map.has_key(key) { map.series_of(key.start) is not none }
   claim (map.keys_of(series) is some(keys) and keys.has(key))
     == (map.has_key(key) and map.series_of(key.start) == series)
-
-  prove key.covers(key.start)
 }
 
 // A series holds nothing outside its pattern, and each number in it is either held or comes up in

@@ -179,7 +179,6 @@ pub fn RepeatingMap.insert_around<V: Owned + Copy>(
 
   pieces = progression.without_each(pattern, skipped.map(clash => clash.number))
   freed = skipped.map(clash => Progression.single(clash.number))
-  prove @are_the_clashes(pattern, skipped)
   proof clashes.cut_frees_the_taken(pattern, owners, skipped, pieces, freed)
   Booking { series: @begin_in_pieces(pattern, value, pieces, freed), skipped }
 }
@@ -460,6 +459,7 @@ pub fn RepeatingMap.cancel(edit self, series: Series) -> ignorable List<Progress
 
   keys = try @keys_of(series)
   for at, key in keys {
+    // Other series are untouched, and this one has only the keys that are still to go.
     invariant @differs_only_in(old self, series)
     invariant every other: Progression {
       if @series_of_key(other) == series { keys[at..].has(other) }

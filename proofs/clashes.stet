@@ -49,10 +49,4 @@ pub proof fn cut_frees_the_taken(
   claim every n: i128 {
     any_covers(pieces, n) == (pattern.covers(n) and not any_covers(owners, n))
   }
-
-  spec numbers = skipped.map(clash => clash.number)
-  prove every n: i128 { any_covers(freed, n) == progression.is_among(n, numbers) }
-  prove every n: i128 {
-    (pattern.covers(n) and any_covers(owners, n)) == progression.is_among(n, numbers)
-  }
 }

@@ -118,6 +118,8 @@ pub proof fn product_divides(larger: Int, smaller: Int, common: Int, multiple: I
 
   if smaller < larger { bezout_identity(larger, smaller) }
   prove common % found.divisor == 0
+
+  // Multiplying Bezout's identity by the multiple puts both numbers in each of its terms.
   spec times = multiple / smaller * found.x + multiple / larger * found.y
   prove multiple * found.divisor == larger * smaller * times
   is_multiple(multiple * common, larger * smaller, times * (common / found.divisor))

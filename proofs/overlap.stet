@@ -9,10 +9,6 @@ proof fn common_multiples(a: Int, b: Int, distance: Int) {
   claim period >= 1 and (distance % a == 0 and distance % b == 0) == (distance % period == 0)
 
   prove a == a / common * common and b == b / common * common
-  if distance % period == 0 {
-    modular.is_multiple(distance, a, distance / period * (b / common))
-    modular.is_multiple(distance, b, distance / period * (a / common))
-  }
 
   if distance % a == 0 and distance % b == 0 {
     modular.product_divides(max(a, b), min(a, b), common, distance)
@@ -28,12 +24,6 @@ proof fn shared_terms_repeat(a: Progression, b: Progression, first: Int, n: Int)
 
   common_multiples(a.step, b.step, n - first)
   prove is_term(a.start, a.step, n) == is_term(first, a.step, n)
-  prove is_term(b.start, b.step, n) == is_term(first, b.step, n)
-}
-
-proof fn quotient_steps(n: Int, period: Int) {
-  require n >= 1, period >= 1
-  claim n / period == (n - 1) / period + if n % period == 0 { 1 } else { 0 }
 }
 
 // A division gives the same count as trying each number.
@@ -47,12 +37,10 @@ proof fn overlap_count(a: Progression, b: Progression, both: Overlap, high: Int)
 
   decreases max(high - a.start, 0)
 
-  prove both.covers(both.first) and a.covers(both.first)
   if high > a.start {
     overlap_count(a, b, both, high - 1)
     prove shared_below(a, b, high)
       == shared_below(a, b, high - 1) + if both.covers(high - 1) { 1 } else { 0 }
-    if high - 1 > both.first { quotient_steps(high - 1 - both.first, both.period) }
   }
 }
 
@@ -69,5 +57,4 @@ proof fn endless_passes_ints(both: Overlap) {
   }
 
   progression.term_after(both.first, both.period, both.first, moves)
-  prove both.end is not none or both.covers(both.first + both.period * moves)
 }

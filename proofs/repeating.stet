@@ -16,14 +16,4 @@ proof fn owners_stand_for_map<V: Owned>(
   }
 
   claim clashes.is_bookable(pattern, owners, max_skips) == map.fits_around(pattern, max_skips)
-
-  prove every n: i128 {
-    if pattern.covers(n) { any_covers(owners, n) == map.is_occupied(n) }
-  }
-
-  count_same(
-    range_list(pattern.start, Int.max_value() + 1),
-    n => pattern.covers(n) and any_covers(owners, n),
-    n => pattern.covers(n) and map.is_occupied(n),
-  )
 }
