@@ -165,8 +165,8 @@ bench/main.stet times the map at large sizes.
 **Where the proofs stop.** The map's proofs are checked with Int values. They don't say how long a
 call takes, or cover running out of memory. For calls other than those just listed, they're about
 calls that don't panic. The panics that are left are that the index stops at 2^48 keys, that handles
-stop after 2^63 insertions, and a few checks of the map's own bookkeeping, such as that the key being
-replaced is still there.
+stop after 2^63 insertions, and a few checks of the map's own bookkeeping, such as that the key
+being replaced is still there.
 
 ## What's only tested
 - Speed: that a distant collision is found at once, and that `earliest_start` skips long blocked
