@@ -1,16 +1,17 @@
 # Notes
 
 ## Open questions about the spec
-- **Should a map notice another map's handle?** We say no, and read "handles mean nothing in other
-  maps" as a warning to callers. A handle is a serial number, so in another map it gives none, or
-  names an unrelated series. To tell, each map would need a random identity, and so a port.
+- **What if a shift can't be made?** Its ticket allows any amount and names no failure, but rules 1,
+  7 and 10 outrank that. So a shift onto another series' number is refused with a `Collision`, and
+  one whose pattern or keys would start or end outside the Ints fails with `Overflow`. Should there
+  also be a shift that skips its clashes, as `insert_around` does? We assume not.
 
 ## Rules that must always hold
 1. No number ever has two owners.
 2. A key is refused only if it would share a number. The refusal names the first such number, and
    changes nothing.
 3. A collision is found without walking the progressions, however far away it is. So are a
-   booking's clashes and a series' exceptions.
+   booking's clashes and a series' exceptions. A shift doesn't step through numbers either.
 4. Dividing a key keeps exactly the numbers that it covered, and a cut frees just the one number.
 5. Looking a number up finds its owner, and a walk gives each occupied number once, in order.
 6. A suggested start fits, and no earlier one does.
@@ -26,6 +27,10 @@
 14. Listing, setting or cancelling a series doesn't visit other series.
 15. An ended series takes no memory, and cutting each occurrence of an undivided series as it passes
     takes no more as time goes on.
+16. After a shift, a series holds exactly the numbers that it held plus the amount, each with the
+    value that it had. Its pattern and its exceptions have moved by the same amount.
+17. Shifting a series and then straight back gives the pattern, keys, values and exceptions that it
+    had. Nothing but a shift changes a pattern.
 
 ## Other rules
 - Cutting out a key's only number removes the key, and drops its value.
@@ -37,3 +42,5 @@
 - An endless pattern's numbers past the largest Int count as free, unless an endless key has them.
   So if bounded keys have all of its Ints, and the allowance covers those, booking it overflows.
 - A copy of a map has the same series, under the same handles.
+- A shift that would both overflow and collide reports the overflow. That names the first start or
+  last number that doesn't fit, looking at the pattern and then at the keys by their starts.
