@@ -37,11 +37,13 @@ Invalid is Shown {
   }
 }
 
-// An answer needs a number that's past the largest Int.
+// An answer needs a number that's past the largest Int or, after a shift, below the smallest.
 pub data Overflow { number: i128 }
 
 Overflow is Shown {
-  fn text(self) -> Text { "{@number} is too large for an Int" }
+  fn text(self) -> Text {
+    "{@number} is too {if @number < 0 { "small" } else { "large" }} for an Int"
+  }
 }
 
 pub fn narrowed(number: i128) -> Int fails Overflow { Int.of(number) else fail Overflow { number } }
@@ -184,6 +186,13 @@ pub fn Progression.first_shared(self, other: Progression) -> i128? {
   moves = try landing
   first = base + i128(@step) * moves
   if @ends_before(first) or other.ends_before(first) { none } else { first }
+}
+
+// Adds an amount to each of its numbers. It fails if the start or the last wouldn't fit in an Int.
+pub fn Progression.shifted(self, amount: Int) -> Progression fails Overflow {
+  start = narrowed(i128(@start) + amount)
+  last = @last else return Progression { start, step: @step, last: none }
+  Progression { start, step: @step, last: narrowed(i128(last) + amount) }
 }
 
 // Returns what's left when one of its numbers is cut out: the part before, if there is one, and

@@ -22,6 +22,7 @@ expect "{Invalid.parts_not_positive}" == "a progression has to be divided into a
 expect "{Invalid.outside_pattern}" == "only a number of a series' pattern can be restored to it"
 expect "{Invalid.allowance_negative}" == "a booking can't be allowed fewer than 0 skips"
 expect "{Overflow { number: i128(top) + 1 }}" == "9223372036854775808 is too large for an Int"
+expect "{Overflow { number: i128(bottom) - 1 }}" == "-9223372036854775809 is too small for an Int"
 
 test "a progression has the numbers that counting gives" (plain: Plain, number: Small) {
   key = plain.key()
@@ -77,4 +78,18 @@ test "a division overflows only if a part needs a start or a step that's too lar
   wide = Progression(bottom, top, end: top)
   expect wide.divide(2) fails Overflow { number: 0xffff_ffff_ffff_fffe }
   expect wide.divide(each(3, top)) == [bottom, -1, top - 1].map(n => Progression.single(n))
+}
+
+test "a shift adds the amount to each number" (plain: Plain, amount: Small) {
+  expect plain.key().shifted(amount)
+    == Progression(plain.start + amount, plain.step, plain.end().map(end => end + amount))
+}
+
+test "a shift overflows only if the start or the last number wouldn't fit" {
+  expect Progression(0, 7).shifted(top) == Progression(top, 7)
+  expect Progression(1, 7).shifted(top) fails Overflow { number: 0x8000_0000_0000_0000 }
+  expect Progression(-7, 7, end: 6).shifted(top) == Progression(top - 7, 7, end: top)
+  expect Progression(-6, 7, end: 1).shifted(top) fails Overflow { number: 0x8000_0000_0000_0000 }
+  expect Progression(0, 7).shifted(bottom) == Progression(bottom, 7)
+  expect Progression(-1, 7).shifted(bottom) fails Overflow { number } and number == i128(bottom) - 1
 }
