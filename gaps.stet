@@ -54,17 +54,23 @@ fn with_neighbors_joined(pieces: [Progression], step: Positive) -> List<Progress
   runs
 }
 
-// Returns the numbers from `start` to `end` inclusive, as an ascending stream.
-pub fn Gaps.between(self, start: Int, end: Int?) -> Merge {
+// Adds `offset` to each number, and returns the sums from `start` to `end` inclusive, as an
+// ascending stream.
+pub fn Gaps.between(self, start: Int, end: Int?, offset: u64 = 0) -> Merge {
   claim every n: i128 {
-    result.visits_left(n) == if @covers(n) and start <= n and is_within(n, end) { 1 } else { 0 }
+    result.visits_left(n)
+      == if @covers(n - offset) and start <= n and is_within(n, end) { 1 } else { 0 }
   }
 
-  var numbers = Merge(end)
+  var numbers = Merge(end, offset)
   for at, piece in @pieces {
     invariant every n: i128 {
       numbers.visits_left(n)
-        == if start <= n and is_within(n, end) { times_covered(@pieces[..at], n) } else { 0 }
+        == if start <= n and is_within(n, end) {
+          times_covered(@pieces[..at], n - offset)
+        } else {
+          0
+        }
     }
 
     numbers.add(piece, start)

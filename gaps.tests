@@ -24,3 +24,14 @@ test "joining keeps the same numbers, whatever order they came in" (
   for week in weeks.sorted() { expect numbers.next()?.0 == 7 * week }
   expect numbers.next() is none
 }
+
+test "an offset moves the numbers, but not the bounds" {
+  var gaps = Gaps()
+  gaps.add(Progression(Int.min_value(), 7), 7)
+  var near = gaps.between(1, 14, offset: 1 << 63)
+  expect near.next()?.0 == 7 and near.next()?.0 == 14 and near.next() is none
+
+  var far = gaps.between(Int.min_value(), none, offset: u64.max_value())
+  expect far.next()?.0 == Int.max_value()
+  expect far.next() fails progression.Overflow { number: 0x8000_0000_0000_0006 }
+}

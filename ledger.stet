@@ -11,28 +11,38 @@ must only panic explicitly
 //
 // A restored number stays in the gaps, and a walk leaves it out. So a gap never has to be searched
 // for or split, which for an endless one could overflow.
+//
+// The gaps are kept where they'd be if the pattern started at the smallest Int. So they needn't
+// move when it does, and they still fit if a shift takes exceptions past the largest Int.
 pub type Ledger { pub readonly pattern: Progression, held: Map<Progression, Origin>, gaps: Gaps }
   claim every a, _ in @held {
     every b, _ in @held { a == b or are_apart(a, b) }
   }
   claim every key, origin in @held { origin is :booked or key.last == key.start }
   claim every key, origin in @held {
-    every n: i128 {
-      if key.covers(n) {
-        @pattern.covers(n) and @gaps.covers(n) == (origin is :restored)
+    every place: i128 {
+      if key.covers(place + offset_of(@pattern)) {
+        @pattern.covers(place + offset_of(@pattern))
+          and @gaps.covers(place) == (origin is :restored)
       }
     }
   }
-  claim every n: i128 {
-    if @gaps.covers(n) { @pattern.covers(n) and @held.size > 0 }
+  claim every place: i128 {
+    if @gaps.covers(place) {
+      @pattern.covers(place + offset_of(@pattern)) and @held.size > 0
+    }
   }
-  claim every n: i128 {
-    if @pattern.covers(n) and @held.size > 0 {
-      @gaps.covers(n) or any key: Progression { @held.has(key) and key.covers(n) }
+  claim every place: i128 {
+    if @pattern.covers(place + offset_of(@pattern)) and @held.size > 0 {
+      @gaps.covers(place)
+        or any key: Progression { @held.has(key) and key.covers(place + offset_of(@pattern)) }
     }
   }
 
 type Origin = booked | restored
+
+// How far a pattern's numbers are above their places in the gaps.
+fn offset_of(pattern: Progression) -> u64 { u64(i128(pattern.start) - Int.min_value()) }
 
 pub spec fn Ledger.has_key(self, key: Progression) -> Bool {
   if @held.size == 0 { key == @pattern } else { @held.has(key) }
@@ -123,12 +133,13 @@ pub fn Ledger.replace(edit self, key: Progression, pieces: [Progression], freed:
   }
 
   if origin is :restored { return }
+  offset = offset_of(@pattern)
   for at, gap in freed {
-    invariant every n: i128 {
-      @gaps.covers(n) == ((old @gaps).covers(n) or any_covers(freed[..at], n))
+    invariant every place: i128 {
+      @gaps.covers(place) == ((old @gaps).covers(place) or any_covers(freed[..at], place + offset))
     }
 
-    @gaps.add(gap, @pattern.step)
+    @gaps.add(progression.lowered(gap, offset), @pattern.step)
   }
 }
 
@@ -146,7 +157,8 @@ pub fn Ledger.restore(edit self, number: Int) {
 // The numbers of a series' pattern that it doesn't hold, in ascending order.
 pub type Exceptions { ledger: read Ledger, given_up: Merge }
   claim every n: i128 {
-    @given_up.visits_left(n) <= if @ledger.gaps.covers(n) { 1 } else { 0 }
+    @given_up.visits_left(n)
+      <= if @ledger.gaps.covers(n - offset_of(@ledger.pattern)) { 1 } else { 0 }
   }
 
 // Whether the walk has yet to come to a number.
@@ -165,7 +177,7 @@ pub fn Ledger.exceptions(self, start: Int, end: Int?) -> Exceptions {
       == (@pattern.covers(n) and not @holds(n) and start <= n and is_within(n, end))
   }
 
-  Exceptions { ledger: self, given_up: @gaps.between(start, end) }
+  Exceptions { ledger: self, given_up: @gaps.between(start, end, offset_of(@pattern)) }
 }
 
 pub Exceptions is Iterator {

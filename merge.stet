@@ -4,8 +4,9 @@ import ./progression { Overflow, Progression, is_within }
 
 must only panic explicitly
 
-// The heap has each key's next number, which for an endless key may be past the largest Int.
-pub type Merge { pending: Heap<Pending>, end: Int? }
+// The heap has each key's next number, which for an endless key may be past the largest Int. The
+// stream adds `offset` to each number that it gives, and its bounds apply to those sums.
+pub type Merge { pending: Heap<Pending>, end: Int?, pub readonly offset: u64 }
   claim is_heap(@pending.items(), is_sooner)
   claim every item in @pending.items() { item.key.covers(item.number) }
 
@@ -17,7 +18,7 @@ spec fn Pending.has_left(self, n: Int) -> Bool { @key.covers(n) and n >= @number
 
 // How many more times the stream will give a number.
 pub spec fn Merge.visits_left(self, n: Int) -> Int {
-  if is_within(n, @end) { @pending.items().count(item => item.has_left(n)) } else { 0 }
+  if is_within(n, @end) { @pending.items().count(item => item.has_left(n - @offset)) } else { 0 }
 }
 
 // Whether the stream may still give one of this key's numbers.
@@ -26,11 +27,11 @@ pub spec fn Merge.draws_on(self, key: Progression) -> Bool {
 }
 
 // An empty stream, which will leave out any number that's past `end`.
-pub fn Merge.new(end: Int?) -> Merge {
+pub fn Merge.new(end: Int?, offset: u64 = 0) -> Merge {
   claim result.ends_at(end) and every n: i128 { result.visits_left(n) == 0 }
   claim every key: Progression { not result.draws_on(key) }
 
-  Merge { pending: Heap(), end }
+  Merge { pending: Heap(), end, offset }
 }
 
 pub spec fn Merge.ends_at(self, end: Int?) -> Bool { @end == end }
@@ -45,10 +46,11 @@ pub fn Merge.add(edit self, key: Progression, low: Int) {
   claim every n: i128 {
     @visits_left(n)
       == (old self).visits_left(n)
-        + if key.covers(n) and low <= n and is_within(n, @end) { 1 } else { 0 }
+        + if key.covers(n - @offset) and low <= n and is_within(n, @end) { 1 } else { 0 }
   }
 
-  if key.first_from(low) is some(number) { @pending.push(Pending { number, key }, is_sooner) }
+  lowest = Int(max(i128(low) - @offset, Int.min_value()))
+  if key.first_from(lowest) is some(number) { @pending.push(Pending { number, key }, is_sooner) }
 }
 
 // Returns the least number that's left, with its key. It fails if that's past the largest Int.
@@ -71,19 +73,19 @@ pub fn Merge.next(edit self) -> (Int, Progression)? fails Overflow {
   }
 
   claim if succeeds and result is some((number, key)) {
-    (old self).draws_on(key) and key.covers(number) and every n: i128 {
+    (old self).draws_on(key) and key.covers(number - @offset) and every n: i128 {
       (n >= number or (old self).visits_left(n) == 0)
         and @visits_left(n) == (old self).visits_left(n) - if n == number { 1 } else { 0 }
     }
   }
 
   soonest = copy try @pending.peek()
-  if @end is some(end) and soonest.number > end { return none }
-  number = progression.narrowed(soonest.number)
+  if @end is some(end) and soonest.number + @offset > end { return none }
+  number = progression.narrowed(soonest.number + @offset)
   key = soonest.key
-  following = i128(number) + key.step
+  following = soonest.number + key.step
   prove every n: i128 {
-    if key.covers(n) and n > number { n >= following }
+    if key.covers(n) and n > soonest.number { n >= following }
   }
 
   if key.ends_before(following) {

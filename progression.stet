@@ -195,6 +195,14 @@ pub fn Progression.shifted(self, amount: Int) -> Progression fails Overflow {
   Progression { start, step: @step, last: narrowed(i128(last) + amount) }
 }
 
+// Takes an offset from each of a key's numbers.
+pub fn lowered(key: Progression, offset: u64) -> Progression {
+  proved require key.start - offset >= Int.min_value()
+
+  last = key.last.map(last => Int(i128(last) - offset))
+  Progression { start: Int(i128(key.start) - offset), step: key.step, last }
+}
+
 // Returns what's left when one of its numbers is cut out: the part before, if there is one, and
 // then the part after. It fails if that would have to start past the largest Int.
 pub fn Progression.without(self, number: Int) -> List<Progression> fails Overflow {
