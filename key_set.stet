@@ -62,6 +62,16 @@ pub fn KeySet.remove(edit self, key: Progression) {
   _ = @slots.remove(slot_of(key))
 }
 
+// Replaces some keys with others, unless one of those would share a number with a key that stays.
+// The collision is then at the first such number, and the set keeps the keys that it had.
+pub fn KeySet.exchange(edit self, leaving: [Progression], arriving: [Progression]) fails Collision {
+  // These go first, so that no search has to pass over them.
+  for key in leaving { @remove(key) }
+  earliest = arriving.filter_map(key => @first_collision(key)).min_by(found => found.number)
+  for key in if earliest is none { arriving } else { leaving } { @add(key) }
+  if earliest is some(collision) { fail collision }
+}
+
 // Returns the first number that `key` shares with any key of the set.
 pub fn KeySet.first_collision(self, key: Progression) -> Collision? {
   claim if result is some(found) {

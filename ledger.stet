@@ -2,7 +2,7 @@
 
 import ./gaps { Gaps }
 import ./merge { Merge }
-import ./progression { Overflow, Progression, any_covers, are_apart, is_within }
+import ./progression { Overflow, Progression, any_covers, are_apart, is_within, moved }
 
 must only panic explicitly
 
@@ -139,7 +139,7 @@ pub fn Ledger.replace(edit self, key: Progression, pieces: [Progression], freed:
       @gaps.covers(place) == ((old @gaps).covers(place) or any_covers(freed[..at], place + offset))
     }
 
-    @gaps.add(progression.lowered(gap, offset), @pattern.step)
+    @gaps.add(moved(gap, -i128(offset)), @pattern.step)
   }
 }
 
@@ -152,6 +152,20 @@ pub fn Ledger.restore(edit self, number: Int) {
   }
 
   @held[Progression.single(number)] = :restored
+}
+
+// Adds an amount to the pattern, the keys and the exceptions.
+pub fn Ledger.shift(edit self, amount: Int) {
+  proved require @pattern.can_move(amount)
+  proved require every key: Progression {
+    if @has_key(key) { key.can_move(amount) }
+  }
+
+  var held = Map<Progression, Origin>()
+  held.reserve(@held.size)
+  for key, origin in @held { held[moved(key, amount)] = origin }
+  @held = held
+  @pattern = moved(@pattern, amount)
 }
 
 // The numbers of a series' pattern that it doesn't hold, in ascending order.

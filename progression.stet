@@ -190,17 +190,21 @@ pub fn Progression.first_shared(self, other: Progression) -> i128? {
 
 // Adds an amount to each of its numbers. It fails if the start or the last wouldn't fit in an Int.
 pub fn Progression.shifted(self, amount: Int) -> Progression fails Overflow {
-  start = narrowed(i128(@start) + amount)
-  last = @last else return Progression { start, step: @step, last: none }
-  Progression { start, step: @step, last: narrowed(i128(last) + amount) }
+  _ = narrowed(i128(@start) + amount)
+  if @last is some(last) { _ = narrowed(i128(last) + amount) }
+  moved(self, amount)
 }
 
-// Takes an offset from each of a key's numbers.
-pub fn lowered(key: Progression, offset: u64) -> Progression {
-  proved require key.start - offset >= Int.min_value()
+pub spec fn Progression.can_move(self, amount: Int) -> Bool {
+  @start + amount >= Int.min_value() and (@last else @start) + amount <= Int.max_value()
+}
 
-  last = key.last.map(last => Int(i128(last) - offset))
-  Progression { start: Int(i128(key.start) - offset), step: key.step, last }
+// Adds an amount to each number of a key that's known to fit there.
+pub fn moved(key: Progression, amount: i128) -> Progression {
+  proved require key.can_move(amount)
+
+  last = key.last.map(last => Int(last + amount))
+  Progression { start: Int(key.start + amount), step: key.step, last }
 }
 
 // Returns what's left when one of its numbers is cut out: the part before, if there is one, and

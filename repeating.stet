@@ -46,12 +46,20 @@ pub type RepeatingMap<V: Owned> {
   claim every series: Series {
     if @ledgers.has(series) { series.serial < @next_serial }
   }
-  // A handle stays given out, a pattern never changes, and an ended series never comes back.
+  // A handle stays given out, and an ended series never comes back.
   claim every pub method except [value_of, get] {
     every series: Series {
       if (old self).has_issued(series) {
         @has_issued(series)
-          and (@pattern_of(series) is none or @pattern_of(series) == (old self).pattern_of(series))
+          and (@pattern_of(series) is none or (old self).pattern_of(series) is not none)
+      }
+    }
+  }
+  // Only a shift changes a pattern.
+  claim every pub method except [value_of, get, shift] {
+    every series: Series {
+      if (old self).has_issued(series) {
+        @pattern_of(series) is none or @pattern_of(series) == (old self).pattern_of(series)
       }
     }
   }
@@ -401,7 +409,7 @@ pub fn RepeatingMap.series_of(self, number: Int) -> Series? {
   @values.get(try @owner(number))?.series
 }
 
-// Returns the progression that a series began with.
+// Returns the progression that a series began with, moved by any shifts since.
 pub fn RepeatingMap.pattern_of(self, series: Series) -> Progression? {
   @ledgers.get(series)?.pattern
 }
@@ -522,6 +530,36 @@ pub fn RepeatingMap.restore(
   @index.add(key)
   @values[key] = Entry { series, value }
   key
+}
+
+// Adds an amount to every number of a series, and returns its new keys in the order of their
+// starts. Its pattern and its exceptions move too. It fails if the pattern or a key would start or
+// end outside the Ints, or else if a key would land on another series' number.
+pub fn RepeatingMap.shift(edit self, series: Series, amount: Int) -> ignorable List<Progression>?
+    fails Collision | Overflow {
+  keys = try @keys_of(series)
+  if amount == 0 { return keys }
+  _ = @ledgers[series].pattern.shifted(amount)
+  shifted = keys.map(key => key.shifted(amount))
+  @index.exchange(keys, shifted)
+  move_entries(edit @values, keys, shifted)
+  @ledgers[series].shift(amount)
+  shifted
+}
+
+// Moves each source's entry to the target at the same position. They're all taken out first, since
+// one key's target may be another's source.
+fn move_entries<V: Owned>(
+  edit values: Map<Progression, Entry<V>>,
+  sources: [Progression],
+  targets: [Progression],
+) {
+  var entries = List<Entry<V>>()
+  for key in sources {
+    entries.push(values.swap_remove(key) else panic("the key is in the map"))
+  }
+
+  for at, entry in take entries { values[targets[at]] = entry }
 }
 
 // Returns the earliest start, from `not_before` on, at which `Progression(start, step, end)` could

@@ -68,6 +68,8 @@ test "a value that can't be copied can still be stored" {
   expect map.get(7)?.seat == 1 and map.walk(0, 7).map(slot => slot.value.seat) == [1, 2, 1]
   expect map.remove(Progression(1, 7))?.seat == 2
   expect map.restore(series, 7, Ticket { seat: 3 }) fails Collision { number: 7, .. }
+  expect map.shift(series, 2) == [Progression(2, 7)] and map.get(9)?.seat == 1
+  expect map.shift(series, -2) == [Progression(0, 7)]
   expect map.cancel(series) == [Progression(0, 7)] and map.size() == 0
 }
 
