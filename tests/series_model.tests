@@ -16,6 +16,7 @@ type Action =
   | set_all(Pick)
   | cancel(Pick)
   | restore(Pick, Small, SmallStep)
+  | shift_to(Pick, Small)
 
 data Cell { series: Series, value: Int }
 
@@ -68,6 +69,7 @@ fn Both.act(edit self, action: Action, value: Int) {
     :restore(pick, first, count) => if @picked(pick) is some(series) {
       for n in first..first + count { @restore(series, n, value) }
     }
+    :shift_to(pick, start) => if @picked(pick) is some(series) { @shift_to(series, start) }
   }
 }
 
@@ -90,8 +92,8 @@ fn Both.insert_around(edit self, plain: Plain, value: Int, allowance: Int) {
   pattern = plain.key()
   taken = plain.numbers().filter(n => @cells.has(n))
 
-  // No end is past 80, so a later clash is between endless keys.
-  is_forever = taken.any(n => n > 80)
+  // No end is past 110, even after shifts, so a later clash is between endless keys.
+  is_forever = taken.any(n => n > 110)
   if allowance < 0 {
     expect @map.insert_around(pattern, value, allowance) fails Invalid.allowance_negative
   } else if is_forever or taken.size > allowance or taken == plain.numbers() {
@@ -122,6 +124,43 @@ fn Both.restore(edit self, series: Series, number: Int, value: Int) {
     expect @map.restore(series, number, value) == Progression.single(number)
     @cells[number] = Cell { series, value }
   }
+}
+
+// Choosing the pattern's new start, and not the amount, keeps a run of shifts among small numbers.
+fn Both.shift_to(edit self, series: Series, start: Small) {
+  amount = start - @patterns[series].start
+  if @held(series).is_empty() {
+    expect @map.shift(series, amount) is none
+    return
+  }
+
+  var arriving = Map<Int, Cell>()
+  for n in start..=horizon {
+    // Past the horizon, the table would repeat every 840 numbers.
+    source = if n - amount > horizon { n - amount - 840 } else { n - amount }
+    if @cells.get(source) is some(cell) and cell.series == series { arriving[n] = cell }
+  }
+
+  if arriving.keys().first_where(n => (@cells.get(n)?.series else series) != series)
+      is some(taken) {
+    expect @map.shift(series, amount) fails Collision { number, owner }
+      and number == taken
+      and @map.owner(taken) == owner
+    return
+  }
+
+  keys = @map.keys_of(series) else panic("the series hasn't ended")
+  expect @map.shift(series, amount)
+    == keys.map(key => Progression(key.start + amount, key.step, key.last.map(n => n + amount)))
+
+  var undone = Both { ..self }
+  expect undone.map.shift(series, -amount) == keys
+  undone.expect_agreement(series, @patterns[series])
+  expect @held(series).all(n => undone.map.get(n) == @cells[n].value)
+
+  @cells.retain((_, cell) => cell.series != series)
+  for n, cell in arriving { @cells[n] = cell }
+  @patterns[series].start = start
 }
 
 fn Both.expect_agreement(self, series: Series, pattern: Plain) {
