@@ -8,7 +8,7 @@ part proofs/key_set
 
 import sorted { SortedMap }
 import ./modular { residue, residue_repeats }
-import ./progression { Progression, are_apart }
+import ./progression { Progression, any_covers, are_all_apart, are_apart }
 
 must only panic explicitly
 
@@ -55,6 +55,27 @@ pub fn KeySet.add(edit self, key: Progression) {
   _ = @slots.put(slot_of(key), key)
 }
 
+fn KeySet.add_all(edit self, keys: [Progression]) {
+  proved require are_all_apart(keys)
+  proved require every key in keys {
+    every other: Progression {
+      if @holds(other) { are_apart(key, other) }
+    }
+  }
+
+  claim every other: Progression {
+    @holds(other) == (keys.has(other) or (old self).holds(other))
+  }
+
+  for at, key in keys {
+    invariant every other: Progression {
+      @holds(other) == (keys[..at].has(other) or (old self).holds(other))
+    }
+
+    @add(key)
+  }
+}
+
 pub fn KeySet.remove(edit self, key: Progression) {
   proved require @holds(key)
   claim every other: Progression { @holds(other) == (other != key and (old self).holds(other)) }
@@ -65,10 +86,48 @@ pub fn KeySet.remove(edit self, key: Progression) {
 // Replaces some keys with others, unless one of those would share a number with a key that stays.
 // The collision is then at the first such number, and the set keeps the keys that it had.
 pub fn KeySet.exchange(edit self, leaving: [Progression], arriving: [Progression]) fails Collision {
+  proved require are_all_apart(leaving),
+    are_all_apart(arriving),
+    every key in leaving { @holds(key) }
+  claim every key: Progression {
+    @holds(key)
+      == if fails {
+        (old self).holds(key)
+      } else {
+        arriving.has(key) or ((old self).holds(key) and not leaving.has(key))
+      }
+  }
+
+  claim if fails found {
+    @holds(found.owner)
+      and not leaving.has(found.owner)
+      and found.owner.covers(found.number)
+      and any_covers(arriving, found.number)
+  }
+
+  claim every other: Progression {
+    every n: i128 {
+      if (old self).holds(other)
+          and not leaving.has(other)
+          and other.covers(n)
+          and any_covers(arriving, n) {
+        fails found and found.number <= n
+      }
+    }
+  }
+
   // These go first, so that no search has to pass over them.
-  for key in leaving { @remove(key) }
+  for at, key in leaving {
+    invariant every other: Progression {
+      @holds(other) == ((old self).holds(other) and not leaving[..at].has(other))
+    }
+
+    prove key.covers(key.start) and not leaving[..at].has(key)
+    @remove(key)
+  }
+
   earliest = arriving.filter_map(key => @first_collision(key)).min_by(found => found.number)
-  for key in if earliest is none { arriving } else { leaving } { @add(key) }
+  @add_all(if earliest is none { arriving } else { leaving })
   if earliest is some(collision) { fail collision }
 }
 
@@ -115,7 +174,7 @@ pub fn KeySet.all_meeting(self, key: Progression) -> List<Progression> {
     result.has(other) == (@holds(other) and not are_apart(key, other))
   }
 
-  claim progression.are_all_apart(result)
+  claim are_all_apart(result)
 
   var met = List<Progression>(), cursor: Slot = (1, 0, key.start)
   loop {

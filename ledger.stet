@@ -2,7 +2,7 @@
 
 import ./gaps { Gaps }
 import ./merge { Merge }
-import ./progression { Overflow, Progression, any_covers, are_apart, is_within, moved }
+import ./progression { Integer, Overflow, Progression, any_covers, are_apart, is_within, moved }
 
 must only panic explicitly
 
@@ -132,11 +132,59 @@ pub fn Ledger.replace(edit self, key: Progression, pieces: [Progression], freed:
     }
   }
 
-  if origin is :restored { return }
   offset = offset_of(@pattern)
+  prove every place: i128 {
+    key.covers(place + offset)
+        == (any_covers(pieces, place + offset) or any_covers(freed, place + offset))
+      and not (any_covers(pieces, place + offset) and any_covers(freed, place + offset))
+  } by {
+    progression.split_at(key, pieces, freed, place + offset)
+  }
+
+  prove every place: i128 {
+    if key.covers(place + offset) {
+      @pattern.covers(place + offset) and @gaps.covers(place) == (origin is :restored)
+    }
+  }
+
+  prove every other: Progression {
+    every place: i128 {
+      if (old @held).has(other) and other != key {
+        not (key.covers(place + offset) and other.covers(place + offset))
+      }
+    }
+  } by {
+    progression.never_meet(key, other, place + offset)
+  }
+
+  prove every other, its_origin in @held {
+    every place: i128 {
+      if other.covers(place + offset) {
+        @pattern.covers(place + offset)
+          and @gaps.covers(place) == (its_origin is :restored)
+          and not any_covers(freed, place + offset)
+      }
+    }
+  }
+
+  if origin is :restored { return }
   for at, gap in freed {
     invariant every place: i128 {
       @gaps.covers(place) == ((old @gaps).covers(place) or any_covers(freed[..at], place + offset))
+    }
+
+    prove gap.covers(Integer { value: gap.start }.value) and key.covers(gap.start)
+    prove key.covers(key.start - offset + offset) and key.start >= @pattern.start
+    prove every place: i128 {
+      every i in 0..at {
+        not (freed[i].covers(place + offset) and gap.covers(place + offset))
+      }
+    } by {
+      progression.never_meet(freed[i], gap, place + offset)
+    }
+
+    prove every place: i128 {
+      moved(gap, -i128(offset)).covers(place) == gap.covers(place + offset)
     }
 
     @gaps.add(moved(gap, -i128(offset)), @pattern.step)
@@ -161,9 +209,34 @@ pub fn Ledger.shift(edit self, amount: Int) {
     if @has_key(key) { key.can_move(amount) }
   }
 
+  claim (old @pattern).moves_to(@pattern, amount)
+  claim every target: Progression {
+    @has_key(target)
+      == any key: Progression { (old self).has_key(key) and key.moves_to(target, amount) }
+  }
+
   var held = Map<Progression, Origin>()
   held.reserve(@held.size)
-  for key, origin in @held { held[moved(key, amount)] = origin }
+  for key, origin in @held {
+    invariant every target, its_origin in held {
+      any source: Progression {
+        @held.get(source) == its_origin and source.moves_to(target, amount)
+      }
+    }
+
+    invariant every source, _ in @held { _rest.has(source) or held.has(moved(source, amount)) }
+
+    held[moved(key, amount)] = origin
+  }
+
+  prove every a, _ in @held {
+    every b, _ in @held { a == b or are_apart(moved(a, amount), moved(b, amount)) }
+  } by {
+    if a != b {
+      progression.moved_stay_apart(a, b, moved(a, amount), moved(b, amount), amount)
+    }
+  }
+
   @held = held
   @pattern = moved(@pattern, amount)
 }

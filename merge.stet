@@ -8,7 +8,7 @@ must only panic explicitly
 // stream adds `offset` to each number that it gives, and its bounds apply to those sums.
 pub type Merge { pending: Heap<Pending>, end: Int?, pub readonly offset: u64 }
   claim is_heap(@pending.items(), is_sooner)
-  claim every item in @pending.items() { item.key.covers(item.number) }
+  claim every item in @pending.items() { item.key.covers(item.number) and item.number < 1 << 64 }
 
 data Pending { number: i128, key: Progression }
 
@@ -28,7 +28,9 @@ pub spec fn Merge.draws_on(self, key: Progression) -> Bool {
 
 // An empty stream, which will leave out any number that's past `end`.
 pub fn Merge.new(end: Int?, offset: u64 = 0) -> Merge {
-  claim result.ends_at(end) and every n: i128 { result.visits_left(n) == 0 }
+  claim result.ends_at(end)
+    and result.offset == offset
+    and every n: i128 { result.visits_left(n) == 0 }
   claim every key: Progression { not result.draws_on(key) }
 
   Merge { pending: Heap(), end, offset }
@@ -38,7 +40,7 @@ pub spec fn Merge.ends_at(self, end: Int?) -> Bool { @end == end }
 
 // Adds a key's numbers from `low` on.
 pub fn Merge.add(edit self, key: Progression, low: Int) {
-  claim @end == old @end
+  claim @end == old @end and @offset == old @offset
   claim every other: Progression {
     if @draws_on(other) { other == key or (old self).draws_on(other) }
   }
@@ -55,6 +57,7 @@ pub fn Merge.add(edit self, key: Progression, low: Int) {
 
 // Returns the least number that's left, with its key. It fails if that's past the largest Int.
 pub fn Merge.next(edit self) -> (Int, Progression)? fails Overflow {
+  claim @offset == old @offset
   claim every key: Progression {
     if @draws_on(key) { (old self).draws_on(key) }
   }

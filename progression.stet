@@ -86,11 +86,12 @@ pub spec fn any_covers(pieces: [Progression], number: Int) -> Bool {
   any piece in pieces { piece.covers(number) }
 }
 
-// Whether each of its numbers is in just one of `kept` and `freed`, which have no others.
+// Whether each of its numbers is in just one of `kept` and `freed`, which have no others. That
+// has to hold past 128 bits too, since a shift can bring those numbers down.
 pub spec fn Progression.is_split_into(self, kept: [Progression], freed: [Progression]) -> Bool {
-  are_all_apart(kept) and are_all_apart(freed) and every n: i128 {
-    @covers(n) == (any_covers(kept, n) or any_covers(freed, n))
-      and not (any_covers(kept, n) and any_covers(freed, n))
+  are_all_apart(kept) and are_all_apart(freed) and every n: Integer {
+    @covers(n.value) == (any_covers(kept, n.value) or any_covers(freed, n.value))
+      and not (any_covers(kept, n.value) and any_covers(freed, n.value))
   }
 }
 
@@ -127,8 +128,8 @@ pub fn Progression.single(number: Int) -> Progression {
 fn spanning(start: Int, step: Int, end: Int?) -> Progression {
   proved require step >= 1, is_within(start, end)
   claim result.start == start
-  claim every n: i128 {
-    result.covers(n) == (is_term(start, step, n) and is_within(n, end))
+  claim every n: Integer {
+    result.covers(n.value) == (is_term(start, step, n.value) and is_within(n.value, end))
   }
 
   limit = end else return Progression { start, step, last: none }
@@ -190,6 +191,10 @@ pub fn Progression.first_shared(self, other: Progression) -> i128? {
 
 // Adds an amount to each of its numbers. It fails if the start or the last wouldn't fit in an Int.
 pub fn Progression.shifted(self, amount: Int) -> Progression fails Overflow {
+  claim succeeds == @can_move(amount)
+  claim if fails overflow { @overflows_at(overflow.number, amount) }
+  claim if succeeds { @moves_to(result, amount) }
+
   _ = narrowed(i128(@start) + amount)
   if @last is some(last) { _ = narrowed(i128(last) + amount) }
   moved(self, amount)
@@ -199,9 +204,23 @@ pub spec fn Progression.can_move(self, amount: Int) -> Bool {
   @start + amount >= Int.min_value() and (@last else @start) + amount <= Int.max_value()
 }
 
+// Whether a number is the start or the last plus the amount, and doesn't fit in an Int.
+pub spec fn Progression.overflows_at(self, number: Int, amount: Int) -> Bool {
+  not (Int.min_value() <= number <= Int.max_value())
+    and (number - amount == @start or number - amount == (@last else @start))
+}
+
+pub spec fn Progression.moves_to(self, target: Progression, amount: Int) -> Bool {
+  target.start == @start + amount
+    and target.step == @step
+    and (target.last is none) == (@last is none)
+    and (target.last else target.start) == (@last else @start) + amount
+}
+
 // Adds an amount to each number of a key that's known to fit there.
 pub fn moved(key: Progression, amount: i128) -> Progression {
   proved require key.can_move(amount)
+  claim key.moves_to(result, amount)
 
   last = key.last.map(last => Int(last + amount))
   Progression { start: Int(key.start + amount), step: key.step, last }
@@ -217,8 +236,9 @@ pub fn Progression.without(self, number: Int) -> List<Progression> fails Overflo
   }
 
   claim if succeeds {
-    are_all_apart(result)
-      and every n: i128 { any_covers(result, n) == (@covers(n) and n != number) }
+    are_all_apart(result) and every n: Integer {
+      any_covers(result, n.value) == (@covers(n.value) and n.value != number)
+    }
   }
 
   claim if succeeds {
@@ -266,9 +286,9 @@ pub fn without_each(whole: Progression, numbers: [Int]) -> List<Progression> fai
   var pieces: List<Progression> = [whole]
   for at, number in numbers {
     invariant whole.is_cut_around(pieces, numbers[..at])
-    invariant every n: i128 {
-      if whole.covers(n) and (at == 0 or n > numbers[at - 1]) {
-        pieces.size > 0 and pieces[pieces.size - 1].covers(n)
+    invariant every n: Integer {
+      if whole.covers(n.value) and (at == 0 or n.value > numbers[at - 1]) {
+        pieces.size > 0 and pieces[pieces.size - 1].covers(n.value)
       }
     }
 
@@ -282,8 +302,8 @@ pub fn without_each(whole: Progression, numbers: [Int]) -> List<Progression> fai
 // Whether the pieces have all of its numbers but those, and each is as long as it can be.
 pub spec fn Progression.is_cut_around(self, pieces: [Progression], numbers: [Int]) -> Bool {
   are_all_apart(pieces)
-    and every n: i128 {
-      any_covers(pieces, n) == (@covers(n) and not is_among(n, numbers))
+    and every n: Integer {
+      any_covers(pieces, n.value) == (@covers(n.value) and not is_among(n.value, numbers))
     }
     and every piece in pieces { @is_run(piece, numbers) }
 }
@@ -347,7 +367,7 @@ pub fn Progression.divide(self, parts: Int) -> List<Progression> fails Invalid |
   }
 
   claim if succeeds {
-    are_all_apart(result) and every n: i128 { any_covers(result, n) == @covers(n) }
+    are_all_apart(result) and every n: Integer { any_covers(result, n.value) == @covers(n.value) }
   }
 
   claim terminates
@@ -376,7 +396,7 @@ pub fn Progression.divide(self, parts: Int) -> List<Progression> fails Invalid |
 }
 
 pub spec fn Progression.is_part(self, piece: Progression, part: Int, parts: Int) -> Bool {
-  every n: i128 { piece.covers(n) == @deals(n, part, parts) }
+  every n: Integer { piece.covers(n.value) == @deals(n.value, part, parts) }
 }
 
 fn Progression.part(self, part: Int, parts: Int) -> Progression fails Overflow {
@@ -388,8 +408,8 @@ fn Progression.part(self, part: Int, parts: Int) -> Progression fails Overflow {
 
   start = Int(@start + i128(@step) * part)
   step = i128(@step) * parts
-  prove every n: i128 {
-    @deals(n, part, parts) == (is_term(start, step, n) and is_within(n, @last))
+  prove every n: Integer {
+    @deals(n.value, part, parts) == (is_term(start, step, n.value) and is_within(n.value, @last))
   }
 
   // A part with one number has no use for the step, so it doesn't matter if that would overflow.

@@ -1,7 +1,9 @@
 // Laws of the whole map. This file is only here for its proofs, and users can't import it.
 
+part proofs/proved
+
 import ./progression
-import ./repeating { Overflow, Progression, RepeatingMap, Series }
+import ./repeating { Collision, Overflow, Progression, RepeatingMap, Series }
 
 // This holds of every map, however it was built.
 pub proof fn no_number_has_two_owners(
@@ -120,4 +122,51 @@ pub proof fn other_series_are_unharmed(
   require after.differs_only_in(before, series), other != series
   claim (after.series_of(n) == other) == (before.series_of(n) == other)
   claim if before.series_of(n) == other { after.get(n) == before.get(n) }
+}
+
+// A shift claims `has_shifted`. So each number takes its value along, each exception moves as far,
+// and the series gains nothing else.
+pub proof fn a_shift_moves_every_number(
+  before: RepeatingMap<Int>,
+  after: RepeatingMap<Int>,
+  series: Series,
+  amount: Int,
+  n: progression.Integer,
+) {
+  require after.has_shifted(before, series, amount)
+  claim after.holds(series, n.value + amount) == before.holds(series, n.value)
+  claim after.is_exception(series, n.value + amount) == before.is_exception(series, n.value)
+  claim every from: Int {
+    every to: Int {
+      if to == from + amount and before.holds(series, from) { after.get(to) == before.get(from) }
+    }
+  }
+
+  prove every key: Progression {
+    if before.series_of_key(key) == series {
+      key.can_move(amount)
+        and key.moves_to(progression.moved(key, amount), amount)
+        and after.series_of_key(progression.moved(key, amount)) == series
+        and after.value_of(progression.moved(key, amount)) == before.value_of(key)
+    }
+  }
+}
+
+// If a shift succeeds, so does the shift straight back, and every series is then as it was. The
+// smallest Int is left out, since no Int is its opposite.
+pub fn shift_there_and_back(edit map: RepeatingMap<Int>, series: Series, amount: Int)
+    fails Collision | Overflow {
+  require amount != Int.min_value()
+  claim succeeds
+  claim every other: Series { map.pattern_of(other) == (old map).pattern_of(other) }
+  claim every key: Progression { map.agrees_on(old map, key) }
+  claim every n: i128 {
+    map.is_exception(series, n) == (old map).is_exception(series, n)
+  }
+
+  if (map.shift(series, amount) catch _ { none }) is none { return }
+  spec there = map
+  proof way_back_is_clear(old map, there, series, amount)
+  map.shift(series, -amount)
+  proof opposite_shifts_cancel(old map, there, map, series, amount)
 }

@@ -537,13 +537,49 @@ pub fn RepeatingMap.restore(
 // end outside the Ints, or else if a key would land on another series' number.
 pub fn RepeatingMap.shift(edit self, series: Series, amount: Int) -> ignorable List<Progression>?
     fails Collision | Overflow {
+  spec is_in_range = (old self).can_move(series, amount)
+  claim (succeeds and result is none) == ((old self).pattern_of(series) is none)
+  claim (fails Overflow) == not is_in_range
+  claim if fails Overflow(overflow) {
+    any key: Progression {
+      @is_key_or_pattern(series, key) and key.overflows_at(overflow.number, amount)
+    }
+  }
+
+  claim (fails Collision)
+    == (is_in_range and any n: i128 { (old self).is_in_the_way(series, amount, n) })
+  claim if fails Collision(found) {
+    @is_in_the_way(series, amount, found.number)
+      and @has_key(found.owner)
+      and found.owner.covers(found.number)
+      and every n: i128 { n >= found.number or not @is_in_the_way(series, amount, n) }
+  }
+
+  claim if fails or result is none or amount == 0 { @has_contents_of(old self) }
+  claim if succeeds and result is some(keys) {
+    @has_shifted(old self, series, amount) and @are_the_keys(series, keys)
+  }
+
   keys = try @keys_of(series)
   if amount == 0 { return keys }
   _ = @ledgers[series].pattern.shifted(amount)
   shifted = keys.map(key => key.shifted(amount))
+  proof keys_stand_for_series(self, series, keys, shifted, amount)
   @index.exchange(keys, shifted)
+  prove every key in shifted { key.covers(key.start) and not are_apart(key, key) }
+  prove every key in shifted { keys.has(key) or not @values.has(key) }
+  prove every n: i128 { not (old self).is_in_the_way(series, amount, n) }
   move_entries(edit @values, keys, shifted)
   @ledgers[series].shift(amount)
+  prove every key: Progression { is_listed(@ledgers, series, key) == shifted.has(key) }
+  prove every key: Progression { (@values.get(key)?.series == series) == shifted.has(key) }
+  prove every key: Progression {
+    every other: Series {
+      other == series or is_listed(@ledgers, other, key) == (@values.get(key)?.series == other)
+    }
+  }
+
+  prove @differs_only_in(old self, series)
   shifted
 }
 
@@ -554,12 +590,46 @@ fn move_entries<V: Owned>(
   sources: [Progression],
   targets: [Progression],
 ) {
+  proved require sources.size == targets.size, are_all_apart(sources), are_all_apart(targets)
+  proved require every key in sources { values.has(key) }
+  claim every at, key in targets { identical(values.get(key), (old values).get(sources[at])) }
+  claim every key: Progression {
+    targets.has(key)
+      or if sources.has(key) {
+        not values.has(key)
+      } else {
+        identical(values.get(key), (old values).get(key))
+      }
+  }
+
   var entries = List<Entry<V>>()
-  for key in sources {
+  for at, key in sources {
+    invariant entries.size == at
+      and every i in 0..at { identical(some(entries[i]), (old values).get(sources[i])) }
+    invariant every other: Progression {
+      if sources[..at].has(other) {
+        not values.has(other)
+      } else {
+        identical(values.get(other), (old values).get(other))
+      }
+    }
+
     entries.push(values.swap_remove(key) else panic("the key is in the map"))
   }
 
-  for at, entry in take entries { values[targets[at]] = entry }
+  spec emptied = values
+  for at, entry in take entries {
+    invariant every i in 0..at {
+      identical(values.get(targets[i]), (old values).get(sources[i]))
+    }
+
+    invariant every other: Progression {
+      targets[..at].has(other) or identical(values.get(other), emptied.get(other))
+    }
+
+    prove targets[at].covers(targets[at].start)
+    values[targets[at]] = entry
+  }
 }
 
 // Returns the earliest start, from `not_before` on, at which `Progression(start, step, end)` could
@@ -591,7 +661,7 @@ pub fn RepeatingMap.earliest_start(self, step: Int, not_before: Int = 0, end: In
 pub data Occurrence<V> { number: Int, key: Progression, value: read V }
 
 pub type Walk<V: Owned> { map: read RepeatingMap<V>, numbers: Merge }
-  claim every n: i128 { @numbers.visits_left(n) <= 1 }
+  claim @numbers.offset == 0 and every n: i128 { @numbers.visits_left(n) <= 1 }
   claim every key: Progression {
     if @numbers.draws_on(key) { @map.has_key(key) }
   }
@@ -608,7 +678,7 @@ pub fn RepeatingMap.walk(self, start: Int = Int.min_value(), end: Int? = none) -
 
   var numbers = Merge(end)
   for key, _ in @values {
-    invariant numbers.ends_at(end)
+    invariant numbers.ends_at(end) and numbers.offset == 0
     invariant every other: Progression {
       if numbers.draws_on(other) { @has_key(other) }
     }
@@ -790,6 +860,63 @@ pub spec fn RepeatingMap.has_begun(
     and not before.has_issued(series)
     and @pattern_of(series) == pattern
     and @differs_only_in(before, series)
+}
+
+// Whether nothing differs but the inner layout of the index, which has the same keys.
+pub spec fn RepeatingMap.has_contents_of(self, before: RepeatingMap<V>) -> Bool {
+  identical(@values, before.values)
+    and identical(@ledgers, before.ledgers)
+    and @next_serial == before.next_serial
+}
+
+// Whether these are exactly a series' keys, in the order of their starts.
+pub spec fn RepeatingMap.are_the_keys(self, series: Series, keys: [Progression]) -> Bool {
+  every key: Progression { keys.has(key) == (@series_of_key(key) == series) }
+    and every at in 1..keys.size { keys[at - 1].start < keys[at].start }
+}
+
+pub spec fn RepeatingMap.is_key_or_pattern(self, series: Series, key: Progression) -> Bool {
+  @series_of_key(key) == series or @pattern_of(series) == key
+}
+
+// Whether a series' pattern and keys would all still start and end at Ints.
+pub spec fn RepeatingMap.can_move(self, series: Series, amount: Int) -> Bool {
+  every key: Progression {
+    if @is_key_or_pattern(series, key) { key.can_move(amount) }
+  }
+}
+
+// Whether a shift would put one of a series' numbers on this one, which another series holds.
+pub spec fn RepeatingMap.is_in_the_way(self, series: Series, amount: Int, number: Int) -> Bool {
+  @holds(series, number - amount) and any key: Progression {
+    (@series_of_key(key) else series) != series and key.covers(number)
+  }
+}
+
+// Whether this is the map `before`, with a series' pattern and keys moved, each key with its value.
+pub spec fn RepeatingMap.has_shifted(
+  self,
+  before: RepeatingMap<V>,
+  series: Series,
+  amount: Int,
+) -> Bool {
+  @differs_only_in(before, series)
+    and before.can_move(series, amount)
+    and before.pattern_of(series) is some(was)
+    and @pattern_of(series) is some(pattern)
+    and was.moves_to(pattern, amount)
+    and every target: Progression {
+      (@series_of_key(target) == series) == any key: Progression {
+        before.series_of_key(key) == series and key.moves_to(target, amount)
+      }
+    }
+    and every key: Progression {
+      every target: Progression {
+        if before.series_of_key(key) == series and key.moves_to(target, amount) {
+          identical(@value_of(target), before.value_of(key))
+        }
+      }
+    }
 }
 
 // Whether at most `max_skips` of a pattern's Ints are taken, and some number of it is free. A clash

@@ -17,13 +17,14 @@ pub proof fn terms_are_apart(start: Int, step: Int, a: Int, b: Int) {
 proof fn parts_cover_all(whole: Progression, pieces: [Progression], parts: Int) {
   require parts >= 1, every part, piece in pieces { whole.is_part(piece, part, parts) }
   require pieces.size == parts or not is_within(whole.start + whole.step * pieces.size, whole.last)
-  claim are_all_apart(pieces) and every n: i128 { any_covers(pieces, n) == whole.covers(n) }
+  claim are_all_apart(pieces)
+    and every n: Integer { any_covers(pieces, n.value) == whole.covers(n.value) }
 
-  prove every n: i128 {
-    if whole.covers(n) { any_covers(pieces, n) }
+  prove every n: Integer {
+    if whole.covers(n.value) { any_covers(pieces, n.value) }
   } by {
-    spec part = (n - whole.start) / whole.step % parts
-    prove part < pieces.size and pieces[part].covers(n)
+    spec part = (n.value - whole.start) / whole.step % parts
+    prove part < pieces.size and pieces[part].covers(n.value)
   }
 }
 
@@ -82,4 +83,37 @@ pub proof fn part_of_single(whole: Progression, piece: Progression) {
 
   prove piece.covers(piece.start)
   prove piece.last == piece.start or piece.covers(piece.last else (piece.start + piece.step))
+}
+
+// Keys that are apart don't meet past 128 bits either.
+pub proof fn never_meet(a: Progression, b: Progression, n: Int) {
+  require are_apart(a, b)
+  claim not (a.covers(n) and b.covers(n))
+
+  meeting_comes_soon(a, b.start, b.step, b.last)
+  prove not a.meets_at(Integer { value: n }.value, b.start, b.step, b.last)
+}
+
+pub proof fn moved_stay_apart(
+  a: Progression,
+  b: Progression,
+  new_a: Progression,
+  new_b: Progression,
+  amount: Int,
+) {
+  require are_apart(a, b), a.moves_to(new_a, amount), b.moves_to(new_b, amount)
+  claim are_apart(new_a, new_b)
+
+  prove every n: i128 { not (new_a.covers(n) and new_b.covers(n)) } by {
+    never_meet(a, b, n - amount)
+  }
+}
+
+// Applies a split to one number.
+pub proof fn split_at(whole: Progression, kept: [Progression], freed: [Progression], n: Int) {
+  require whole.is_split_into(kept, freed)
+  claim whole.covers(n) == (any_covers(kept, n) or any_covers(freed, n))
+  claim not (any_covers(kept, n) and any_covers(freed, n))
+
+  prove whole.covers(Integer { value: n }.value) == whole.covers(n)
 }
