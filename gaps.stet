@@ -64,7 +64,6 @@ pub fn Gaps.between(self, start: Int, end: Int?, offset: u64 = 0) -> Merge {
 
   var numbers = Merge(end, offset)
   for at, piece in @pieces {
-    invariant numbers.offset == offset
     invariant every n: i128 {
       numbers.visits_left(n)
         == if start <= n and is_within(n, end) {

@@ -67,13 +67,7 @@ fn KeySet.add_all(edit self, keys: [Progression]) {
     @holds(other) == (keys.has(other) or (old self).holds(other))
   }
 
-  for at, key in keys {
-    invariant every other: Progression {
-      @holds(other) == (keys[..at].has(other) or (old self).holds(other))
-    }
-
-    @add(key)
-  }
+  for key in keys { @add(key) }
 }
 
 pub fn KeySet.remove(edit self, key: Progression) {

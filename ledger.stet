@@ -110,17 +110,7 @@ pub fn Ledger.replace(edit self, key: Progression, pieces: [Progression], freed:
     @held[piece] = origin
   }
 
-  prove pieces.size == 0 or @held.has(pieces[0])
   prove @held.size > 0
-  prove every piece in pieces {
-    every n: i128 {
-      if piece.covers(n) { key.covers(n) }
-    }
-  }
-
-  prove every a in pieces {
-    every b in pieces { a == b or are_apart(a, b) }
-  }
 
   prove every other: Progression {
     if (old @held).has(other) and other != key { are_apart(key, other) }

@@ -91,7 +91,6 @@ pub proof fn never_meet(a: Progression, b: Progression, n: Int) {
   claim not (a.covers(n) and b.covers(n))
 
   meeting_comes_soon(a, b.start, b.step, b.last)
-  prove not a.meets_at(Integer { value: n }.value, b.start, b.step, b.last)
 }
 
 pub proof fn moved_stay_apart(
@@ -114,6 +113,4 @@ pub proof fn split_at(whole: Progression, kept: [Progression], freed: [Progressi
   require whole.is_split_into(kept, freed)
   claim whole.covers(n) == (any_covers(kept, n) or any_covers(freed, n))
   claim not (any_covers(kept, n) and any_covers(freed, n))
-
-  prove whole.covers(Integer { value: n }.value) == whole.covers(n)
 }

@@ -42,11 +42,8 @@ proof fn opposite_shifts_cancel(
   prove every key: Progression {
     if before.series_of_key(key) == series { back.agrees_on(before, key) }
   } by {
-    prove key.can_move(amount)
     spec target = progression.moved(key, amount)
     prove key.moves_to(target, amount) and target.moves_to(key, -amount)
-    prove there.series_of_key(target) == series and there.value_of(target) == before.value_of(key)
-    prove back.series_of_key(key) == series and back.value_of(key) == there.value_of(target)
   }
 
   prove every key: Progression {

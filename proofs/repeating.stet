@@ -38,16 +38,10 @@ proof fn keys_stand_for_series<V: Owned>(
     }
   }
 
-  prove every at, key in keys {
-    every target: Progression { key.moves_to(target, amount) == (target == shifted[at]) }
-  }
-
   prove every key: Progression { is_listed(map.ledgers, series, key) == keys.has(key) }
 
   prove every j in 0..keys.size {
     every i in 0..j { keys[i].start < keys[j].start }
-  } by {
-    starts_ascend(keys, j)
   }
 
   prove every key in keys { map.has_key(key) }
@@ -61,12 +55,4 @@ proof fn keys_stand_for_series<V: Owned>(
   prove every n: i128 {
     every at, key in keys { shifted[at].covers(n) == key.covers(n - amount) }
   }
-}
-
-proof fn starts_ascend(keys: [Progression], j: Int) {
-  require 0 <= j < keys.size, every at in 1..keys.size { keys[at - 1].start < keys[at].start }
-  claim every i in 0..j { keys[i].start < keys[j].start }
-  decreases j
-
-  if j > 0 { starts_ascend(keys, j - 1) }
 }
