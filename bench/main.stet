@@ -75,6 +75,7 @@ fn divided(a: Int, b: Int) {
 fn many_series(count: Int) {
   var map = RepeatingMap<Int>()
   handles = List.filled_by(count, phase => map.insert(Progression(phase, count), phase))
+  timed("shift {count} series", () => handles.all(series => map.shift(series, -count)?.size == 1))
   timed("cut, walk and cancel {count} series", () => {
     for phase in 0..count { map.cut(phase + 2 * count) }
     handles.all(series => map.exceptions(series)?.count() == 1 and map.cancel(series)?.size == 2)
@@ -96,6 +97,7 @@ fn many_clashes(count: Int) {
     "restore them",
     () => shuffled(count).all(n => map.restore(series, 1000 * n + 500, 2) is not none),
   )
+  timed("shift the series", () => map.shift(series, 1)?.size == 2 * count + 1)
   timed("set the series' value", () => map.set_all(series, 3) == 2 * count + 1)
   timed("cancel it", () => map.cancel(series) is not none and map.size() == 0)
 }
