@@ -162,6 +162,16 @@ test "a shift overflows if the pattern wouldn't fit, though its keys would" {
   expect map.keys() == [Progression.single(0)] and (try map.exceptions(term)).list() == [-7, 7]
 }
 
+test "an overflow names the pattern's end before any key's, and then the earliest key's" {
+  is_endless = each(false, true)
+  var map = RepeatingMap<Text>()
+  yoga = map.insert(Progression(0, 7, end: if is_endless { none } else { 70 }), "yoga")
+  map.cut(7)
+  map.cut(35)
+  expect map.shift(yoga, top) fails Overflow { number }
+    and number == i128(top) + if is_endless { 14 } else { 70 }
+}
+
 test "an endless series' exceptions can move past the largest Int, and back" {
   var map = RepeatingMap<Text>()
   all = map.insert(Progression(0, 1), "all")
