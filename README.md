@@ -49,8 +49,8 @@ with `Invalid`. But dividing a key that isn't in the map returns none, whatever 
 
 **Overflow.** A key with no end goes on past the largest Int. So a collision's number is an i128,
 which always holds it exactly, and two endless keys collide even if they first meet out there. If a
-cut, a division, a booking, a walk or a search needs a start, a step or a number that an Int can't
-hold, it fails with `Overflow`.
+cut, a division, a booking, a shift, a walk or a search needs a start, a step or a number that an
+Int can't hold, it fails with `Overflow`.
 
 ## Series
 Each insertion begins a *series*, whose *pattern* is the inserted progression. The parts that cuts
@@ -76,6 +76,9 @@ fn main() {
 
   if hall.exceptions(yoga) is some(days) { Console.print("Off: {days.list()}") }  // [14, 35]
 
+  hall.shift(yoga, 1)  // The class moves to the next day, and so do its weeks off.
+  if hall.exceptions(yoga) is some(days) { Console.print("Off: {days.list()}") }  // [15, 36]
+
   hall.set_all(yoga, "pilates")
   hall.cancel(yoga)  // Only the fair is left.
 }
@@ -90,14 +93,24 @@ fn main() {
 | `cancel(series)` | Removes all its keys, and returns them by their starts. |
 | `exceptions(series, start, end)` | Walks its exceptions, which may be endless. The order, the optional bounds and overflow are as in `walk`. |
 | `restore(series, number, value)` | Makes an exception a one-number key of the series, which is returned. It fails with `Invalid` outside the pattern, and otherwise with a `Collision` if any key owns the number. |
+| `shift(series, amount)` | Adds any Int to each of its numbers, so a negative amount moves it earlier. Returns its new keys by their starts. |
 
 If more than `max_skips` numbers clash, or none is free, `insert_around` fails with the `Collision`
 that `insert` would. Two endless keys that meet clash forever, so no allowance covers that. A
 negative one is `Invalid`.
 
+A shift moves a series' pattern, keys and exceptions together, and it's the only call that changes a
+pattern. The series keeps its handle, and each key keeps its step and its value. It fails with
+`Overflow` if the pattern or a key would start or end outside the Ints. Otherwise, if a key would
+land on another series' number, it fails with a `Collision` that has the first such `number` and its
+`owner`. A series may move onto its own old numbers, and its exceptions may land on anyone's.
+
 A `Series` is a handle that you can ignore, keep, compare or use as a Map's key. A map never gives
-out the same one twice, and it means nothing in another map. A series ends when it has no key left.
-Any call with its handle then returns none and changes nothing.
+out the same one twice. A series ends when it has no key left. Any call with its handle then returns
+none and changes nothing.
+
+**Only use a handle with the map that gave it out.** Another map won't notice the mistake. There the
+handle may name an unrelated series, which the call would then read, change or cancel.
 
 Only `cut`, `divide`, `insert_around` and `set_all` need values that can be copied.
 
@@ -117,6 +130,9 @@ bench/main.stet times the map at large sizes.
 - `keys_of`, `set_all` and `cancel` visit only that series' keys. A walk of its exceptions starts by
   visiting each stretch or part that it has given up, and then takes a heap operation for each
   exception or restored number.
+- A shift costs about a removal and an insertion for each of the series' keys, however many numbers
+  or exceptions it has. Those keys aren't compared with each other, but each is searched for among
+  the other series' keys, as an insertion's is.
 - Cutting each occurrence of an undivided series as it passes takes no more memory as time goes on.
   An ended series takes none, though the map's tables keep their capacity for later use.
 - `earliest_start` skips blocked stretches by arithmetic, and treats keys with the same step as one.
@@ -146,10 +162,17 @@ bench/main.stet times the map at large sizes.
 - Every key belongs to exactly one series, and the parts of a cut or a division stay in it. Each
   number of a pattern is either held by its series or one of its exceptions, never both, and the
   series holds nothing else. `series_of` finds the holder, and `keys_of` lists its keys in order.
-- A handle is never given out twice, and a pattern never changes. A series ends exactly when it has
-  no key left, and stays ended. Calls with its handle then return none and change nothing.
+- A handle is never given out twice, and only a shift changes a pattern. A series ends exactly when
+  it has no key left, and stays ended. Calls with its handle then return none and change nothing.
 - `set_all` sets each of a series' values, and `cancel` removes and returns all its keys. `restore`
   adds just the one key, and fails exactly if the number is outside the pattern or owned.
+- After a shift, a series holds exactly its old numbers plus the amount, each with its value. Its
+  pattern, its exceptions and each key have moved as far, and the new keys are returned in order.
+  A shift fails in just the cases given above. A `Collision` names the first shared number and its
+  owner, and an `Overflow` names a start or an end that wouldn't fit. A shift that fails, or is by
+  0, changes no key, value or series.
+- After a shift, the opposite one always succeeds, and gives back the pattern, keys, values and
+  exceptions. That leaves out a shift by the smallest Int, whose opposite isn't an Int.
 - Nothing done to one series, including booking it, changes another's numbers or values.
 - Each step of a walk of exceptions gives the least one in its range that it hasn't given yet. It
   ends only if none is left, and fails only if the next is past the largest Int, which it names.
@@ -172,6 +195,8 @@ being replaced is still there.
 - Speed: that a distant collision is found at once, and that `earliest_start` skips long blocked
   stretches, even of a key that's in many pieces. The tests have cases that would run out of time
   otherwise. So do those that clashes and exceptions are found without stepping through the numbers
-  between them, and that a call on one series doesn't visit the others.
+  between them, that a shift doesn't step through a series' numbers, and that a call on one series
+  doesn't visit all the others.
+- Which number a shift's `Overflow` names, if several wouldn't fit.
 - Memory: that ended series, and occurrences that are cut as they pass, don't use it up.
 - Values other than Ints, edits in place, the defaults of optional arguments, and the messages.
