@@ -142,61 +142,82 @@ bench/main.stet times the map at large sizes.
   cover a huge step between them, as when such a key is divided and a part is divided again.
 
 ## What's proved
+**Keys and collisions**
 - No number has two owners, and `owner` and `get` find the one that it has.
 - Two keys are equal exactly when they cover the same numbers, counting those past the largest Int.
 - An insertion is refused exactly when it would share a number. The refusal names the first such
   number and its owner, and changes nothing. Inserting or removing a key leaves the others alone.
-- Two keys' first shared number is exact, even past the largest Int. It's found by a recursion
-  that's at most 128 levels deep, and the map's search for a collision always ends.
+- Two keys' first shared number is exact, even past the largest Int, and takes at most 128 rounds of
+  arithmetic to find. The map's search for a collision always ends.
+- `keys` lists each key once, in the order of their starts, and `size` counts them.
+- No arithmetic overflows unreported. A bad key or count of parts gets the `Invalid` that says why.
+
+**Cuts and divisions**
 - A cut frees just that number. It returns the part before and then the part after, leaving out one
   that would be empty. A division deals out exactly the key's numbers, in turn.
 - After either, the parts that were returned replace the key, each with its value, and every other
   key is left alone. Cutting a free number, or dividing a key that isn't there, returns none and
-  changes nothing. With valid arguments, they fail only if a part can't be written in Ints.
-- A walk gives each occupied Int in its range once, in ascending order, with the key that owns it and
-  that key's value. It then fails if, and only if, the range has an occupied number past the
+  changes nothing.
+- With valid arguments, they fail only if a part needs a start or a step that an Int can't hold. The
+  `Overflow` names it.
+
+**Walks and searches**
+- A walk gives each occupied Int in its range once, in ascending order, with the key that owns it
+  and that key's value. It then fails if, and only if, the range has an occupied number past the
   largest Int.
+- A walk of a series' exceptions gives each one in its range once, in ascending order. It fails only
+  if the next is past the largest Int, and names that number.
 - `insert` accepts the start that `earliest_start` suggests, and refuses every earlier one from
-  `not_before` on. None means that no start would ever fit, and an `Overflow` names the earliest,
+  `not_before` on. None means that no start would ever fit. An `Overflow` names the earliest start,
   which is past the largest Int. The search always ends.
+
+**Series**
 - Every key belongs to exactly one series, and the parts of a cut or a division stay in it. Each
   number of a pattern is either held by its series or one of its exceptions, never both, and the
   series holds nothing else. `series_of` finds the holder, and `keys_of` lists its keys in order.
-- A handle is never given out twice, and only a shift changes a pattern. A series ends exactly when
-  it has no key left, and stays ended. Calls with its handle then return none and change nothing.
+- Nothing done to one series, including booking it, changes another's numbers or values.
+- One map never gives out a handle twice. But if you go back to a saved copy of it, as an undo does,
+  the handles given out since the save will be given out again.
+- A series ends exactly when it has no key left, and stays ended. Calls with its handle then return
+  none and change nothing.
 - `set_all` sets each of a series' values, and `cancel` removes and returns all its keys. `restore`
   adds just the one key, and fails exactly if the number is outside the pattern or owned.
-- After a shift, a series holds exactly its old numbers plus the amount, each with its value. Its
-  pattern, its exceptions and each key have moved as far, and the new keys are returned in order.
-  A shift fails in just the cases given above. A `Collision` names the first shared number and its
-  owner, and an `Overflow` names a start or an end that wouldn't fit. A shift that fails, or is by
-  0, changes no key, value or series.
-- After a shift, the opposite one always succeeds, and gives back the pattern, keys, values and
-  exceptions. That leaves out a shift by the smallest Int, whose opposite isn't an Int.
-- Nothing done to one series, including booking it, changes another's numbers or values.
-- Each step of a walk of exceptions gives the least one in its range that it hasn't given yet. It
-  ends only if none is left, and fails only if the next is past the largest Int, which it names.
 - `insert_around` skips exactly the numbers that were taken, never more than allowed, and lists them
   in order with their owners. The new series holds all the rest, in keys that break only at a skip.
-  It fails in just the cases given above, and then changes nothing.
-- `keys` lists each key once, in the order of their starts, and `size` counts them.
-- No arithmetic overflows unreported. A cut's or a division's `Overflow` names a start or a step
-  that a part would have needed, and a bad key or count of parts gets the `Invalid` that says why.
-- `owner`, `first_collision`, `earliest_start`, `keys`, `remove` and a walk can't panic unless
-  the stack runs out. Nor can a key's own `without` and `divide`.
+  It fails only if the allowance is negative, too many numbers clash, none is free, or a key would
+  start past the largest Int. It then changes nothing.
 
-**Where the proofs stop.** The map's proofs are checked with Int values. They don't say how long a
-call takes, or cover running out of memory. For calls other than those just listed, they're about
-calls that don't panic. The panics that are left are that the index stops at 2^48 keys, that handles
-stop after 2^63 insertions, and a few checks of the map's own bookkeeping, such as that the key
-being replaced is still there.
+**Shifts**
+- After a shift, a series holds exactly its old numbers plus the amount, each with its value. Its
+  pattern, its exceptions and each key have moved as far, and the new keys are returned in order.
+  Nothing else changes a pattern.
+- A shift fails exactly when its pattern or a key would start or end outside the Ints, or a key
+  would land on another series' number. An `Overflow` names such a start or end, and a `Collision`
+  names the first shared number and its owner. A shift that fails, or is by 0, changes no key, value
+  or series.
+- Shifting straight back is never refused, and gives back the pattern, keys, values and exceptions.
+  That leaves out a shift by the smallest Int, whose opposite isn't an Int.
+
+**Where the proofs stop**
+- The map's proofs are checked with Int values.
+- They don't say how long a call takes or, unless a rule above says so, that it ends at all. They
+  don't cover running out of memory.
+- These are proved not to panic, unless the stack runs out: `owner`, `first_collision`,
+  `earliest_start`, `keys`, `remove`, `walk`, and a key's own `without` and `divide`. For any other
+  call, the rules above hold if it doesn't panic. It could panic at 2^48 keys, after 2^63
+  insertions, or if a check of the map's own bookkeeping fails. That those checks pass is only
+  tested.
 
 ## What's only tested
-- Speed: that a distant collision is found at once, and that `earliest_start` skips long blocked
-  stretches, even of a key that's in many pieces. The tests have cases that would run out of time
-  otherwise. So do those that clashes and exceptions are found without stepping through the numbers
-  between them, that a shift doesn't step through a series' numbers, and that a call on one series
-  doesn't visit all the others.
+- Speed. The tests have cases that would run out of time unless:
+  - a distant collision is found at once;
+  - `earliest_start` skips long blocked stretches, even of a key that's in many pieces;
+  - a booking, a walk of exceptions and a shift don't step through a series' numbers;
+  - listing or cancelling a series, or walking its exceptions, doesn't visit the other series;
+  - shifting one of many series that all have the same step doesn't visit the others. With
+    different steps, a shift may visit them all for each key that it moves, which can take minutes
+    (see REVIEWS.md).
 - Which number a shift's `Overflow` names, if several wouldn't fit.
-- Memory: that ended series, and occurrences that are cut as they pass, don't use it up.
+- Memory: that ended series, and an undivided series' occurrences that are cut as they pass, don't
+  use it up.
 - Values other than Ints, edits in place, the defaults of optional arguments, and the messages.
