@@ -590,7 +590,9 @@ fn move_entries<V: Owned>(
   sources: [Progression],
   targets: [Progression],
 ) {
-  proved require sources.size == targets.size, are_all_apart(sources), are_all_apart(targets)
+  // An index relies on this, and a caller's release can't prove that from a `proved require`.
+  require sources.size == targets.size
+  proved require are_all_apart(sources), are_all_apart(targets)
   proved require every key in sources { values.has(key) }
   claim every at, key in targets { identical(values.get(key), (old values).get(sources[at])) }
   claim every key: Progression {

@@ -1,4 +1,3 @@
-#!/bin/sh
 # Makes standard input the main program of a new project that imports this package, releases it,
 # and expects it to print $1. A caller's release proves the package's guards again, for its own types
 # and without proofs/found, so it can fail though the package's own proof passes.
