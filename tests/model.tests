@@ -41,3 +41,10 @@ pub fn map_of(keys: [Progression]) -> RepeatingMap<Int> {
 
   map
 }
+
+// Every 200,000 from each even number below that, which is all the even numbers from 0 on.
+pub fn big_map() -> RepeatingMap<Int> {
+  var map = RepeatingMap<Int>()
+  for i in 0..100_000 { map.insert(Progression(2 * i, 200_000), i) }
+  map
+}
