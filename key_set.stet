@@ -230,26 +230,40 @@ fn remainder(n: Int, divisor: Int) -> Int {
 // The last Int that a key could cover.
 fn reach(key: Progression) -> Int { key.last else Int.max_value() }
 
-// Returns the first slot after `visited`'s that could hold a key which meets `key`.
+// Returns the first slot after `visited`'s that could hold a key which meets `key`. Only lanes and
+// stretches that have one of its numbers count, so a search takes a few visits for each at most.
 fn next_slot(key: Progression, visited: Progression) -> Slot {
   claim result > slot_of(visited)
 
   (step, phase, lane_reach) = slot_of(visited)
-  spacing = phase_spacing(key, step)
-  phase_gap = remainder(remainder(key.start, spacing) - remainder(phase, spacing), spacing)
-  if phase_gap == 0 and lane_reach < reach(key) {
-    return (step, phase, max(lane_reach + 1, key.start))
+  if lane_reach < reach(key)
+      and progression.sequel(visited) is some(rest_of_lane)
+      and key.first_shared(rest_of_lane) is some(number) {
+    return (step, phase, Int(min(number, Int.max_value())))
   }
 
-  // No phase is as large as its step, so that slot is past the end of the group.
-  jump = if phase_gap == 0 { spacing } else { phase_gap }
-  (step, phase + min(jump, step - phase), key.start)
+  (step, next_phase(key, step, phase + 1), key.start)
 }
 
-// In the group of keys with this step, those that `key` can meet have phases this far apart.
-fn phase_spacing(key: Progression, step: Int) -> Int {
-  require step >= 1
-  claim result >= 1 and step % result == 0 and (key.last == key.start or key.step % result == 0)
+// Returns the first phase from `low` on that has one of the key's numbers, or else the step. No
+// phase is that large, so its slot is past the end of the group.
+fn next_phase(key: Progression, step: Int, low: Int) -> Int {
+  require 1 <= low <= step
+  claim low <= result <= step
+  claim every n: i128 { not (key.covers(n) and low <= residue(n, step) < result) }
 
-  if key.last == key.start { step } else { step.gcd(key.step) }
+  position = remainder(remainder(key.start, step) - low, step)
+  gap = if progression.moves_of(key) is some(moves) and moves < step {
+    modular.lowest_mark(position, key.step % step, step, Int(moves))
+  } else {
+    position % step.gcd(key.step)
+  }
+
+  prove every n: i128 {
+    if key.covers(n) and low <= residue(n, step) { gap <= residue(n, step) - low }
+  } by {
+    phase_is_mark(key, n, step, low)
+  }
+
+  low + min(gap, step - low)
 }

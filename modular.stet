@@ -1,5 +1,5 @@
-// The one piece of number theory that the package needs: when a hand that moves round a dial in
-// equal steps first lands in a given arc.
+// The number theory that the package needs: when a hand that moves round a dial in equal steps
+// first lands in a given arc, and how low it gets.
 
 part proofs/modular
 
@@ -65,4 +65,38 @@ pub fn first_landing(position: Int, step: Int, size: Int, arc: Int) -> Int? {
   moves = (distance + step - 1) / step
   proof lap_has_landing(position, step, size, arc, laps - 1, moves)
   Int(moves)
+}
+
+// Whether a hand is never below a mark, from where it starts until it has made `moves` moves.
+pub spec fn stays_from(mark: Int, position: Int, step: Int, size: Int, moves: Int) -> Bool {
+  every made in 0..=moves { not lands(position, step, size, mark - 1, made) }
+}
+
+// Returns the lowest mark that a hand is on, from where it starts until it has made `moves` moves.
+//
+// That's the first mark of some lap, and those are the marks of a hand on a dial with `step` marks.
+pub fn lowest_mark(position: Int, step: Int, size: Int, moves: Int) -> Int {
+  require 0 <= position < size, 0 <= step < size, 0 <= moves
+  claim result >= 0 and stays_from(result, position, step, size, moves)
+  claim terminates
+  decreases (size, step)
+
+  distance = position + i128(step) * moves
+  if distance < size { return position }
+
+  // Running the hand backward gives the same marks, and a step of at most half the dial.
+  if step > size - step {
+    // allow(deep-input): the size is halved at every other level, so there are at most 128.
+    backward = lowest_mark(Int(distance % size), size - step, size, moves)
+    proof backward_stays(backward, position, step, size, moves)
+    return backward
+  }
+
+  laps = Int(distance / size)
+  (first, drift) = ((position - size).floor_mod(step), (-size).floor_mod(step))
+
+  // allow(deep-input): as above.
+  later = lowest_mark(first, drift, step, laps - 1)
+  proof laps_stay(later, position, step, size, moves, first, drift)
+  min(position, later)
 }

@@ -329,6 +329,19 @@ pub fn last_int(key: Progression) -> Int {
   key.last else Int(Int.max_value() - (i128(Int.max_value()) - key.start) % key.step)
 }
 
+// How many steps lead from a key's start to its last number, or none if it has no end.
+pub fn moves_of(key: Progression) -> i128? {
+  claim (result is none) == (key.last is none)
+  claim if result is some(moves) { moves >= 0 and key.last == key.start + key.step * moves }
+
+  (i128(try key.last) - key.start) / key.step
+}
+
+// Returns the numbers that a key would go on to if it didn't end, or none if no Int is among them.
+pub fn sequel(key: Progression) -> Progression? {
+  Progression { start: try (try key.last).checked_add(key.step), step: key.step, last: none }
+}
+
 // Returns one progression for the numbers of both, if each goes by `step` and `later` carries on
 // where `earlier` stops.
 pub fn joined(earlier: Progression, later: Progression, step: Int) -> Progression? {

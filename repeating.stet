@@ -93,7 +93,7 @@ pub fn RepeatingMap.value_of(self, key: Progression) -> edit V? { (try @values.g
 pub fn RepeatingMap.owner(self, number: Int) -> Progression? {
   claim every key: Progression { (result == key) == (@has_key(key) and key.covers(number)) }
 
-  // The package's one recursion is `first_landing`, which is at most 128 levels deep.
+  // The package's only recursions are in modular.stet, and are at most 128 levels deep.
   claim never panics except ["deep recursion"]
 
   @index.first_collision(Progression.single(number))?.owner

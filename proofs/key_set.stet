@@ -37,25 +37,23 @@ proof fn same_slot_meets(a: Progression, b: Progression) {
   if slot_of(a) == slot_of(b) { lane_overlap_meets(a, b) }
 }
 
-// Keys only meet if the one's phase agrees with the other's start.
-proof fn meeting_phase(key: Progression, other: Progression, n: Int, spacing: Int) {
-  require key.covers(n), other.covers(n), spacing >= 1, other.step % spacing == 0
-  require key.last == key.start or key.step % spacing == 0
-  claim residue(residue(other.start, other.step), spacing) == residue(key.start, spacing)
+// Counted from `low`, the phases of a key's numbers are the marks of a hand that goes by its step.
+proof fn phase_is_mark(key: Progression, n: Int, step: Int, low: Int) {
+  require key.covers(n), 1 <= step <= Int.max_value(), 0 <= low <= residue(n, step)
 
-  term_remainder(other.start, other.step, n, spacing)
-  residue_repeats(
-    residue(other.start, other.step),
-    spacing,
-    other.step / spacing * whole_part(other.start, other.step),
-  )
-}
+  spec position = residue(residue(key.start, step) - low, step)
+  spec made = (n - key.start) / key.step
+  spec common = step.gcd(key.step)
+  claim modular.lands(position, key.step % step, step, residue(n, step) - low, made)
+  claim position % common <= residue(n, step) - low
 
-// Less than a whole spacing on, the remainder has gone up by the distance, or has wrapped once.
-proof fn residue_nearby(low: Int, high: Int, spacing: Int) {
-  require spacing >= 1, low <= high < low + spacing
-  claim residue(high, spacing) - residue(low, spacing) == high - low
-    or residue(high, spacing) - residue(low, spacing) == high - low - spacing
+  spec laps = whole_part(n, step)
+    - whole_part(key.start, step)
+    - whole_part(residue(key.start, step) - low, step)
+  prove position + key.step * made == residue(n, step) - low + laps * step
+  residue_repeats(residue(n, step) - low, step, laps)
+  modular.reduced_hand(position, key.step, step, made)
+  residue_repeats(position, common, key.step / common * made - step / common * laps)
 }
 
 // The search skips no key that meets the one that it's looking for.
@@ -63,18 +61,21 @@ proof fn skipped_is_apart(key: Progression, visited: Progression, skipped: Progr
   require slot_of(visited) < slot_of(skipped) < next_slot(key, visited), are_apart(visited, skipped)
   claim are_apart(key, skipped)
 
-  spec spacing = phase_spacing(key, visited.step)
-  spec phase = residue(visited.start, visited.step)
-  spec skipped_phase = residue(skipped.start, skipped.step)
-  prove skipped.step == visited.step
-  if skipped_phase == phase and skipped.start <= reach(visited) {
-    lane_overlap_meets(visited, skipped)
+  spec step = visited.step
+  spec is_same_lane = residue(skipped.start, step) == residue(visited.start, step)
+  prove skipped.step == step
+  if is_same_lane {
+    if skipped.start <= reach(visited) { lane_overlap_meets(visited, skipped) }
+    same_residue_is_term(visited.start, step, skipped.start)
+    progression.terms_are_apart(visited.start, step, reach(visited), skipped.start)
   }
 
-  if skipped_phase < phase + spacing { residue_nearby(phase, skipped_phase, spacing) }
   prove every n: i128 {
     if key.covers(n) and skipped.covers(n) { false }
   } by {
-    meeting_phase(key, skipped, n, spacing)
+    term_remainder(skipped.start, step, n, step)
+    if is_same_lane {
+      prove progression.sequel(visited) is some(rest) and rest.covers(n)
+    }
   }
 }

@@ -124,3 +124,51 @@ pub proof fn product_divides(larger: Int, smaller: Int, common: Int, multiple: I
   prove multiple * found.divisor == larger * smaller * times
   is_multiple(multiple * common, larger * smaller, times * (common / found.divisor))
 }
+
+proof fn backward_stays(mark: Int, position: Int, step: Int, size: Int, moves: Int) {
+  require 0 <= position < size, 0 < step < size, 0 <= moves
+  require stays_from(mark, (position + step * moves) % size, size - step, size, moves)
+  claim stays_from(mark, position, step, size, moves)
+
+  spec end = (position + step * moves) % size
+  prove every made in 0..=moves { not lands(position, step, size, mark - 1, made) } by {
+    prove not lands(end, size - step, size, mark - 1, moves - made)
+    residue_repeats(position + step * made, size, moves - made - (position + step * moves) / size)
+  }
+}
+
+// A hand that has finished a lap is no lower than it was at the start of the lap that it's on.
+proof fn laps_stay(
+  mark: Int,
+  position: Int,
+  step: Int,
+  size: Int,
+  moves: Int,
+  first: Int,
+  drift: Int,
+) {
+  require 0 <= position < size, 0 < step < size, 0 <= moves
+  require first == residue(position - size, step), drift == residue(-size, step)
+  require stays_from(mark, first, drift, step, (position + step * moves) / size - 1)
+  claim stays_from(min(position, mark), position, step, size, moves)
+
+  spec first_steps = (first - position + size) / step
+  spec lap_steps = (drift + size) / step
+  prove first == position - size + step * first_steps
+  prove drift == step * lap_steps - size
+  prove every made in 0..=moves {
+    not lands(position, step, size, min(position, mark) - 1, made)
+  } by {
+    spec laps = (position + step * made) / size
+    spec at = (position + step * made) % size
+    if laps > 0 {
+      prove laps <= (position + step * moves) / size
+      prove not lands(first, drift, step, mark - 1, laps - 1)
+      spec times = first_steps + lap_steps * (laps - 1) - made
+      prove at == position + step * made - size * laps
+      prove drift * (laps - 1) == (step * lap_steps - size) * (laps - 1)
+      prove first + drift * (laps - 1) == at + times * step
+      residue_repeats(at, step, times)
+    }
+  }
+}
