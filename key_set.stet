@@ -8,7 +8,7 @@ part proofs/key_set
 
 import sorted { SortedMap }
 import ./modular { residue, residue_repeats }
-import ./progression { Progression, any_covers, are_all_apart, are_apart }
+import ./progression { Progression, are_all_apart, are_apart }
 
 must only panic explicitly
 
@@ -55,21 +55,6 @@ pub fn KeySet.add(edit self, key: Progression) {
   _ = @slots.put(slot_of(key), key)
 }
 
-fn KeySet.add_all(edit self, keys: [Progression]) {
-  proved require are_all_apart(keys)
-  proved require every key in keys {
-    every other: Progression {
-      if @holds(other) { are_apart(key, other) }
-    }
-  }
-
-  claim every other: Progression {
-    @holds(other) == (keys.has(other) or (old self).holds(other))
-  }
-
-  for key in keys { @add(key) }
-}
-
 pub fn KeySet.remove(edit self, key: Progression) {
   proved require @holds(key)
   claim every other: Progression { @holds(other) == (other != key and (old self).holds(other)) }
@@ -77,52 +62,8 @@ pub fn KeySet.remove(edit self, key: Progression) {
   _ = @slots.remove(slot_of(key))
 }
 
-// Replaces some keys with others, unless one of those would share a number with a key that stays.
-// The collision is then at the first such number, and the set keeps the keys that it had.
-pub fn KeySet.exchange(edit self, leaving: [Progression], arriving: [Progression]) fails Collision {
-  proved require are_all_apart(leaving),
-    are_all_apart(arriving),
-    every key in leaving { @holds(key) }
-  claim every key: Progression {
-    @holds(key)
-      == if fails {
-        (old self).holds(key)
-      } else {
-        arriving.has(key) or ((old self).holds(key) and not leaving.has(key))
-      }
-  }
-
-  claim if fails found {
-    @holds(found.owner)
-      and not leaving.has(found.owner)
-      and found.owner.covers(found.number)
-      and any_covers(arriving, found.number)
-  }
-
-  claim every other: Progression {
-    every n: i128 {
-      if (old self).holds(other)
-          and not leaving.has(other)
-          and other.covers(n)
-          and any_covers(arriving, n) {
-        fails found and found.number <= n
-      }
-    }
-  }
-
-  // These go first, so that no search has to pass over them.
-  for at, key in leaving {
-    invariant every other: Progression {
-      @holds(other) == ((old self).holds(other) and not leaving[..at].has(other))
-    }
-
-    prove key.covers(key.start) and not leaving[..at].has(key)
-    @remove(key)
-  }
-
-  earliest = arriving.filter_map(key => @first_collision(key)).min_by(found => found.number)
-  @add_all(if earliest is none { arriving } else { leaving })
-  if earliest is some(collision) { fail collision }
+pub fn KeySet.count_with_step(self, step: Int) -> Int {
+  @slots.iter().at_least((step, 0, Int.min_value())).less_than((step, step, 0)).count()
 }
 
 // Returns the first number that `key` shares with any key of the set.
@@ -149,8 +90,8 @@ pub fn KeySet.first_collision(self, key: Progression) -> Collision? {
     decreases @slots.entries().count(entry => entry.key >= cursor)
 
     other = @first_from(cursor) else return earliest
-    if key.first_shared(other) is some(number) and is_before(number, earliest) {
-      earliest = Collision { number, owner: other }
+    if key.first_shared(other) is some(number) {
+      earliest = sooner(earliest, Collision { number, owner: other })
     }
 
     cursor = next_slot(key, other)
@@ -200,8 +141,9 @@ pub spec fn is_no_later(collision: Collision?, key: Progression, other: Progress
   }
 }
 
-fn is_before(number: i128, collision: Collision?) -> Bool {
-  collision is none or number < (collision?.number else 0)
+pub fn sooner(a: Collision?, b: Collision?) -> Collision? {
+  first = a else return b
+  if b is some(second) and second.number < first.number { b } else { a }
 }
 
 // Returns the first key whose slot is at or after the cursor.

@@ -7,7 +7,8 @@ part proofs/repeating
 
 import ./clashes
 import ./footprint { Positive }
-import ./key_set { KeySet }
+import ./key_index { Index }
+import ./key_set
 import ./ledger { Ledger }
 import ./merge { Merge }
 import ./progression { Integer, any_covers, are_all_apart, are_apart, is_within }
@@ -31,7 +32,7 @@ pub Series is Equal
 data Entry<V> { series: Series, value: V }
 
 pub type RepeatingMap<V: Owned> {
-  index: KeySet,
+  index: Index,
   values: Map<Progression, Entry<V>>,
   ledgers: Map<Series, Ledger>,
   next_serial: Int,
@@ -67,7 +68,7 @@ pub type RepeatingMap<V: Owned> {
 pub fn RepeatingMap.new() -> RepeatingMap<V> {
   claim every key: Progression { not result.has_key(key) }
 
-  RepeatingMap { index: KeySet(), values: Map(), ledgers: Map(), next_serial: 0 }
+  RepeatingMap { index: Index(), values: Map(), ledgers: Map(), next_serial: 0 }
 }
 
 // The number of keys.
@@ -333,7 +334,7 @@ fn RepeatingMap.replace<V: Owned + Copy>(
 
 // Stores a copy of an entry under each of the keys.
 fn store_each<V: Owned + Copy>(
-  edit index: KeySet,
+  edit index: Index,
   edit values: Map<Progression, Entry<V>>,
   keys: [Progression],
   entry: Entry<V>,
