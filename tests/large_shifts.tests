@@ -1,6 +1,7 @@
 // None of these would finish if each of a series' keys were compared with most of the map's.
 
-import repeating { Collision, Progression }
+import random
+import repeating { Collision, Progression, RepeatingMap }
 import ./model { big_map, map_of }
 
 test "a much-cut series is shifted before all of the big map's numbers" {
@@ -37,4 +38,70 @@ test "a much-divided series is shifted among single numbers that are far apart" 
   series = map.insert(Progression(3, 2), 0)
   map.divide(Progression(3, 2), 20_000)
   expect map.shift(series, 2) == List.filled_by(20_000, i => Progression(5 + 2 * i, 40_000))
+}
+
+const many = 20_000
+
+// A multiple of 3 that's large enough for every piece and part below to be a long key.
+const era = 3_000_000_000_000_000
+
+type Breaking = cut | divided | cut_and_divided | restored
+
+// Turns a key into `many` or so, in one series.
+fn break_up(edit map: RepeatingMap<Int>, key: Progression, how: Breaking, parts: Int) {
+  series = map.series_of(key.start) else panic("the key is in the map")
+  marks = List.filled_by(many - 1, i => key.start + era / many * (i + 1))
+  match how {
+    :cut => for n in marks { map.cut(n) }
+    :divided => { map.divide(key, parts) }
+    :cut_and_divided => {
+      map.divide(key, parts)
+      for n in marks { map.cut(n) }
+    }
+    :restored => {
+      map.cut(key.start + 2 * key.step)
+      _ = map.remove(Progression(key.start + 3 * key.step, key.step, key.last))
+      for n in marks { map.restore(series, n, 0) }
+    }
+  }
+}
+
+// Here the other series lies wholly within the shifted one's pattern, so that tells nothing.
+test "however two series are broken up, one is shifted around the other, or refused" {
+  var map = RepeatingMap<Int>()
+  series = map.insert(Progression(0, 1), 0)
+  thirds = try map.divide(Progression(0, 1), 3)
+  _ = map.remove(thirds[1])
+  map.insert(thirds[1], 1)
+  break_up(edit map, thirds[0], each(Breaking.all), many)
+  break_up(edit map, thirds[1], each(Breaking.all), many + 1)
+
+  keys = try map.keys_of(series)
+  expect map.shift(series, 3) == keys.map(key => key.shifted(3))
+  expect map.shift(series, 1) fails Collision { number: 4, owner } and map.owner(4) == owner
+}
+
+test "however two series are broken up, one is shifted while the other fills a pause in it" {
+  var map = RepeatingMap<Int>()
+  series = map.insert(Progression(0, 3), 0)
+  for n in [era, 3 * era] { map.cut(n) }
+  _ = map.remove(Progression(era + 3, 3, end: 3 * era - 3))
+  other = Progression(era + 3, 1, end: 2 * era)
+  map.insert(other, 1)
+  break_up(edit map, Progression(0, 3, end: era - 3), each(Breaking.all), many)
+  break_up(edit map, other, each(Breaking.all), many + 3)
+
+  keys = try map.keys_of(series)
+  expect map.shift(series, 3) == keys.map(key => key.shifted(3))
+  expect map.shift(series, era) fails Collision { number, .. } and number == era + 3
+}
+
+test "a shift is refused though every pair of keys would meet, and only far off" {
+  step = 1_000_000
+  var map = map_of(List.filled_by(many, i => Progression(i + 1, step + 1, end: era)))
+  series = map.insert(Progression(2 * era, step), 0)
+  map.divide(Progression(2 * era, step), many)
+  expect map.shift(series, -2 * era) fails Collision { number, owner }
+    and number == many + (step + 1) * (step - many)
+    and owner.start == many
 }
