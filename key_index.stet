@@ -4,6 +4,7 @@
 // there are keys. So those are kept apart and *listed* by their numbers too, and a search for a few
 // numbers looks them up there.
 
+import ./budget { Budget }
 import ./key_set { Collision, KeySet, is_no_later, sooner }
 import ./progression { Progression, any_covers, are_all_apart, are_apart }
 
@@ -148,6 +149,11 @@ fn Index.add_all(edit self, keys: [Progression]) {
 
 // Returns the first number that `key` shares with any key of the index.
 pub fn Index.first_collision(self, key: Progression) -> Collision? {
+  var work = Budget()
+  @search(key, edit work)
+}
+
+fn Index.search(self, key: Progression, edit work: Budget) -> Collision? {
   claim if result is some(found) {
     @holds(found.owner) and found.owner.covers(found.number) and key.covers(found.number)
   }
@@ -156,10 +162,10 @@ pub fn Index.first_collision(self, key: Progression) -> Collision? {
     if @holds(other) { is_no_later(result, key, other) }
   }
 
-  sooner(@unlisted.first_collision(key), @first_listed_collision(key))
+  sooner(@unlisted.first_collision(key, edit work), @search_listed(key, edit work))
 }
 
-fn Index.first_listed_collision(self, key: Progression) -> Collision? {
+fn Index.search_listed(self, key: Progression, edit work: Budget) -> Collision? {
   claim if result is some(found) {
     @listed.holds(found.owner) and found.owner.covers(found.number) and key.covers(found.number)
   }
@@ -168,7 +174,7 @@ fn Index.first_listed_collision(self, key: Progression) -> Collision? {
     if @listed.holds(other) { is_no_later(result, key, other) }
   }
 
-  numbers = numbers_if_few(key) else return @listed.first_collision(key)
+  numbers = numbers_if_few(key) else return @listed.first_collision(key, edit work)
   number = try numbers.filter(n => @owners.has(n)).min()
   Collision { number, owner: @owners[number] }
 }

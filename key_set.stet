@@ -7,6 +7,7 @@
 part proofs/key_set
 
 import sorted { SortedMap }
+import ./budget { Budget }
 import ./modular { residue, residue_repeats }
 import ./progression { Progression, are_all_apart, are_apart }
 
@@ -43,12 +44,12 @@ pub fn KeySet.new() -> KeySet {
 
 pub fn KeySet.add(edit self, key: Progression) {
   proved require every other: Progression {
-    if @holds(other) { are_apart(key, other) }
+    if @holds(other) { other == key or are_apart(key, other) }
   }
 
   claim every other: Progression { @holds(other) == (other == key or (old self).holds(other)) }
 
-  prove every entry in @slots.entries() { entry.key != slot_of(key) } by {
+  prove every entry in @slots.entries() { entry.value == key or entry.key != slot_of(key) } by {
     same_slot_meets(key, entry.value)
   }
 
@@ -66,8 +67,9 @@ pub fn KeySet.count_with_step(self, step: Int) -> Int {
   @slots.iter().at_least((step, 0, Int.min_value())).less_than((step, step, 0)).count()
 }
 
-// Returns the first number that `key` shares with any key of the set.
-pub fn KeySet.first_collision(self, key: Progression) -> Collision? {
+// Returns the first number that `key` shares with any key of the set. It counts its work, but
+// finishes whatever that comes to.
+pub fn KeySet.first_collision(self, key: Progression, edit work: Budget) -> Collision? {
   claim if result is some(found) {
     @holds(found.owner) and found.owner.covers(found.number) and key.covers(found.number)
   }
@@ -90,6 +92,7 @@ pub fn KeySet.first_collision(self, key: Progression) -> Collision? {
     decreases @slots.entries().count(entry => entry.key >= cursor)
 
     other = @first_from(cursor) else return earliest
+    work.spend()
     if key.first_shared(other) is some(number) {
       earliest = sooner(earliest, Collision { number, owner: other })
     }

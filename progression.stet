@@ -342,6 +342,72 @@ pub fn sequel(key: Progression) -> Progression? {
   Progression { start: try (try key.last).checked_add(key.step), step: key.step, last: none }
 }
 
+// Leaves out a key's numbers past `limit`, if that's an Int.
+pub fn up_to(key: Progression, limit: i128) -> Progression {
+  proved require key.start <= limit
+  claim every n: i128 {
+    if result.covers(n) { key.covers(n) } else { n > limit or not key.covers(n) }
+  }
+
+  end = Int.of(limit) else return key
+  if key.ends_before(end) { key } else { spanning(key.start, key.step, end) }
+}
+
+// Whether all of its numbers leave the same remainder.
+pub spec fn Progression.keeps_remainder(self, divisor: Int) -> Bool {
+  divisor >= 1 and (@last == @start or @step % divisor == 0)
+}
+
+// Returns a *hull* of the keys, if there are any: a progression that has all of their numbers, and
+// no more others than its step and its ends call for.
+pub fn hull_of(keys: [Progression]) -> Progression? {
+  claim (result is none) == keys.is_empty()
+  claim every n: i128 {
+    if any_covers(keys, n) { result is some(hull) and hull.covers(n) }
+  }
+
+  var hull = copy try keys.first()
+  for at, key in keys {
+    invariant every n: i128 {
+      if any_covers(keys[..at], n) { hull.covers(n) }
+    }
+
+    hull = hull_of_two(hull, key)
+  }
+
+  hull
+}
+
+fn hull_of_two(a: Progression, b: Progression) -> Progression {
+  claim every n: i128 {
+    if a.covers(n) or b.covers(n) { result.covers(n) }
+  }
+
+  start = min(a.start, b.start)
+
+  // Starts that are further apart than any step are still a multiple of 1 apart.
+  distance = max(a.start, b.start).checked_sub(start) else 1
+  step = max(distance.gcd(a.stride().gcd(b.stride())), 1)
+  prove a.keeps_remainder(step) and b.keeps_remainder(step)
+  prove is_term(start, step, a.start) and is_term(start, step, b.start)
+  prove every n: i128 {
+    if a.covers(n) or b.covers(n) { is_term(start, step, n) }
+  } by {
+    remainder_is_kept(if a.covers(n) { a } else { b }, step, n)
+  }
+
+  spanning(
+    start,
+    step,
+    if a.last is some(one) and b.last is some(other) { max(one, other) } else { none },
+  )
+}
+
+// Its step, or 0 for a single number, which any step suits.
+fn Progression.stride(self) -> Int {
+  if @last == @start { 0 } else { @step }
+}
+
 // Returns one progression for the numbers of both, if each goes by `step` and `later` carries on
 // where `earlier` stops.
 pub fn joined(earlier: Progression, later: Progression, step: Int) -> Progression? {

@@ -114,3 +114,15 @@ pub proof fn split_at(whole: Progression, kept: [Progression], freed: [Progressi
   claim whole.covers(n) == (any_covers(kept, n) or any_covers(freed, n))
   claim not (any_covers(kept, n) and any_covers(freed, n))
 }
+
+pub proof fn remainder_is_kept(key: Progression, divisor: Int, n: Int) {
+  require key.keeps_remainder(divisor), key.covers(n)
+  claim is_term(key.start, divisor, n)
+    and modular.residue(n, divisor) == modular.residue(key.start, divisor)
+
+  if key.last != key.start {
+    spec times = key.step / divisor * ((n - key.start) / key.step)
+    modular.is_multiple(n - key.start, divisor, times)
+    modular.residue_repeats(key.start, divisor, times)
+  }
+}
