@@ -4,9 +4,10 @@
 // there are keys. So those are kept apart and *listed* by their numbers too, and a search for a few
 // numbers looks them up there.
 
-import ./budget { Budget }
+import ./budget { Budget, OutOfBudget }
 import ./key_set { Collision, KeySet, is_no_later, sooner }
 import ./progression { Progression, any_covers, are_all_apart, are_apart }
+import ./sweep
 
 must only panic explicitly
 
@@ -127,7 +128,7 @@ pub fn Index.exchange(edit self, leaving: [Progression], arriving: [Progression]
     @remove(key)
   }
 
-  earliest = arriving.filter_map(key => @first_collision(key)).min_by(found => found.number)
+  earliest = @first_collision_of_any(arriving)
   @add_all(if earliest is none { arriving } else { leaving })
   if earliest is some(collision) { fail collision }
 }
@@ -151,6 +152,53 @@ fn Index.add_all(edit self, keys: [Progression]) {
 pub fn Index.first_collision(self, key: Progression) -> Collision? {
   var work = Budget()
   @search(key, edit work)
+}
+
+// Returns the first number that any of the keys shares with one in the index.
+//
+// Searching for each in turn is usually quickest, but may visit the whole index every time. So once
+// it has cost about that much, it takes turns with a sweep, and the turns get longer each time.
+fn Index.first_collision_of_any(self, keys: [Progression]) -> Collision? {
+  proved require are_all_apart(keys)
+  claim @is_real(result, keys) and @is_first(result, keys)
+
+  // An easy search makes a few visits, and those shouldn't set off a sweep.
+  var units = @unlisted.size() + @listed.size() + 8 * keys.size
+  var earliest: Collision? = none, work = Budget(units)
+  for at, key in keys {
+    invariant @is_real(earliest, keys) and @is_first(earliest, keys[..at])
+
+    if work.is_spent() {
+      units = units.saturating_mul(4)
+      { return @sweep_for(keys, units) } catch OutOfBudget {} { work = Budget(units) }
+    }
+
+    earliest = sooner(earliest, @search(key, edit work))
+  }
+
+  earliest
+}
+
+fn Index.sweep_for(self, keys: [Progression], units: Int) -> Collision? fails OutOfBudget {
+  proved require are_all_apart(keys)
+  claim if succeeds { @is_real(result, keys) and @is_first(result, keys) }
+
+  var work = Budget(units)
+  sweep.first_collision(keys, @all_meeting(try progression.hull_of(keys)), edit work)
+}
+
+// Whether a collision, if there is one, is at a number that one of the keys shares with its owner.
+spec fn Index.is_real(self, collision: Collision?, keys: [Progression]) -> Bool {
+  found = collision else return true
+  @holds(found.owner) and found.owner.covers(found.number) and any_covers(keys, found.number)
+}
+
+spec fn Index.is_first(self, collision: Collision?, keys: [Progression]) -> Bool {
+  every key in keys {
+    every other: Progression {
+      if @holds(other) { is_no_later(collision, key, other) }
+    }
+  }
 }
 
 fn Index.search(self, key: Progression, edit work: Budget) -> Collision? {

@@ -63,6 +63,8 @@ pub fn KeySet.remove(edit self, key: Progression) {
   _ = @slots.remove(slot_of(key))
 }
 
+pub fn KeySet.size(self) -> Size { @slots.size }
+
 pub fn KeySet.count_with_step(self, step: Int) -> Int {
   @slots.iter().at_least((step, 0, Int.min_value())).less_than((step, step, 0)).count()
 }

@@ -28,13 +28,10 @@ pub spec fn is_real(
   arriving: [Progression],
   staying: [Progression],
 ) -> Bool {
-  if collision is some(found) {
-    staying.has(found.owner)
-      and found.owner.covers(found.number)
-      and any_covers(arriving, found.number)
-  } else {
-    true
-  }
+  found = collision else return true
+  staying.has(found.owner)
+    and found.owner.covers(found.number)
+    and any_covers(arriving, found.number)
 }
 
 pub spec fn is_first(
@@ -57,6 +54,7 @@ pub fn first_collision(
     is_real(result, arriving, staying) and is_first(result, arriving, staying)
   }
 
+  meetings = hull_meetings(arriving, staying)
   var earliest: Collision? = none
   by_step = arriving.group_by(key => Positive(key.step))
   for step, alike in by_step {
@@ -67,10 +65,34 @@ pub fn first_collision(
 
     prove every key in alike { arriving.has(key) and key.step == step }
     prove every key in arriving { key.step != step or alike.has(key) }
-    earliest = sweep_classes(alike, staying, step, earliest, edit work)
+
+    // There may be many steps, so leave out the keys that can't beat the collision so far.
+    others = meetings.filter(met => sooner(earliest, met) != earliest).map(met => met.owner)
+    prove every other in staying {
+      others.has(other) or every key in arriving { is_no_later(earliest, key, other) }
+    }
+
+    earliest = sweep_classes(alike, others, step, earliest, edit work)
   }
 
   earliest
+}
+
+// Returns where each staying key first meets the arriving ones' hull, if it does. It can't collide
+// any sooner, and often collides just there.
+fn hull_meetings(arriving: [Progression], staying: [Progression]) -> List<Collision> {
+  claim every met in result {
+    staying.has(met.owner) and met.owner.start <= met.number and every n: i128 {
+      not (n < met.number and met.owner.covers(n) and any_covers(arriving, n))
+    }
+  }
+
+  claim every other in staying {
+    (any met in result { met.owner == other }) or every key in arriving { are_apart(key, other) }
+  }
+
+  hull = progression.hull_of(arriving) else return []
+  staying.filter_map(owner => Collision { number: try owner.first_shared(hull), owner })
 }
 
 // Returns the sooner of `known` and the first collision of some arriving keys that have one step.
@@ -169,13 +191,12 @@ fn sweep_remainders(
 // A key's turn in a sweep. It shares no number before `from` with the other side.
 data Turn { from: i128, key: Progression, is_arriving: Bool }
 
-// A staying key waits until it meets the arriving ones' hull, which often is the first collision.
 fn turns_of(arriving: [Progression], staying: [Progression]) -> List<Turn> {
   claim are_turns(result, arriving, staying)
 
-  hull = progression.hull_of(arriving) else return []
+  meetings = hull_meetings(arriving, staying)
   turns = arriving.map(key => Turn { from: key.start, key, is_arriving: true })
-    + staying.filter_map(key => Turn { from: try key.first_shared(hull), key, is_arriving: false })
+    + meetings.map(met => Turn { from: met.number, key: met.owner, is_arriving: false })
   turns.sorted_by(turn => turn.from)
 }
 

@@ -45,7 +45,7 @@ test "a sweep gives up when its budget is spent" {
   var work = Budget(10)
   expect first_collision(
     Progression(0, 2).divide(20),
-    [Progression(1, 2)],
+    [Progression(100, 3)],
     edit work,
   ) fails OutOfBudget {}
 }

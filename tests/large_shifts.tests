@@ -1,6 +1,5 @@
 // None of these would finish if each of a series' keys were compared with most of the map's.
 
-import random
 import repeating { Collision, Progression, RepeatingMap }
 import ./model { big_map, map_of }
 
@@ -104,4 +103,13 @@ test "a shift is refused though every pair of keys would meet, and only far off"
   expect map.shift(series, -2 * era) fails Collision { number, owner }
     and number == many + (step + 1) * (step - many)
     and owner.start == many
+}
+
+test "a series whose parts have many different steps is shifted in the big map, or refused" {
+  var map = big_map()
+  series = map.insert(Progression(1_000_001, 2), 0)
+  for at, part in try map.divide(Progression(1_000_001, 2), 301) { map.divide(part, at + 1) }
+  expect map.shift(series, 2)?.size == 301 * 302 / 2
+  expect map.shift(series, 1) fails Collision { number: 1_000_004, owner }
+    and owner == Progression(4, 200_000)
 }
