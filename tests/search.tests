@@ -266,3 +266,17 @@ test "dividing any long key leaves its earliest start the same, and in reach" (s
   step = (1 + rng.below(2 << rng.below(50))) * parts.gcd(rng.below(12))
   expect map_of(key.divide(parts)).earliest_start(step) == map_of([key]).earliest_start(step)
 }
+
+test "a thousand jobs with different steps are placed" {
+  set_time_limit(120s)
+  end = 2_592_000
+  var map = RepeatingMap<Int>(), starts = List<Int>()
+  for step in 10_000..11_000 {
+    start = try map.earliest_start(step, end: end)
+    map.insert(Progression(start, step, end), step)
+    starts.push(start)
+  }
+
+  expect starts[..4] == [0, 1, 2, 3] and starts[299] == 2960 and starts[999] == 1_066_189
+  expect starts.sum() == 627_489_491
+}
