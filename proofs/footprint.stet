@@ -1,13 +1,13 @@
 part of footprint
 
 // Whether `next` is the key's first number from `base` on, or would be if the key didn't end.
-spec fn is_first_term(key: Progression, base: Int, next: Int) -> Bool {
+pub spec fn is_first_term(key: Progression, base: Int, next: Int) -> Bool {
   progression.is_term(key.start, key.step, next) and next >= base and every n: Integer {
     if key.covers(n.value) and n.value >= base { n.value >= next }
   }
 }
 
-proof fn next_is_first(key: Progression, base: Int, next: Int) {
+pub proof fn next_is_first(key: Progression, base: Int, next: Int) {
   require next == max(key.start, base + residue(key.start - base, key.step))
   claim is_first_term(key, base, next)
 }
