@@ -1,5 +1,6 @@
 // A dial on which some arcs are blocked, and how soon a hand that moves round it can get clear.
 
+import ./budget { Budget }
 import ./modular
 
 must only panic explicitly
@@ -76,7 +77,7 @@ pub spec fn Dial.clears(self, position: Int, step: Int, moves: Int) -> Bool {
 }
 
 // Returns the fewest moves after which a hand is on a clear mark, or none if it never is.
-pub fn Dial.moves_to_clear(self, position: Int, step: Int) -> Int? {
+pub fn Dial.moves_to_clear(self, position: Int, step: Int, edit work: Budget) -> Int? {
   proved require 0 <= position < @size, 0 <= step < @size
   claim if result is some(moves) { @clears(position, step, moves) }
   claim @is_blocked_until(position, step, result)
@@ -88,6 +89,7 @@ pub fn Dial.moves_to_clear(self, position: Int, step: Int) -> Int? {
     invariant taken >= 0 and mark == (position + step * taken) % @size
     invariant @is_blocked_until(position, step, taken)
 
+    work.spend()
     further = @moves_to_leave(mark, step)
     prove every moves: Int {
       if @clears(position, step, moves) { further is some(fewest) and taken + fewest <= moves }
@@ -101,6 +103,7 @@ pub fn Dial.moves_to_clear(self, position: Int, step: Int) -> Int? {
     if not @blocks(mark) { return taken }
   }
 
+  work.spend(@gaps.size)
   @moves_to_any_gap(position, step)
 }
 

@@ -5,7 +5,7 @@ test "a dial blocks the marks of its arcs, and a hand gets clear where counting 
   size: Width,
   stretches: Stretches,
 ) {
-  var arcs = List<Arc>(), blocked = Set<Int>()
+  var arcs = List<Arc>(), blocked = Set<Int>(), work = Budget()
   for (first, length) in stretches {
     marks = List.filled_by(Int(length) % min(size, 5) + 1, at => (first + at) % size)
     arcs.push(Arc { first: try marks.first(), last: try marks.last() })
@@ -17,7 +17,8 @@ test "a dial blocks the marks of its arcs, and a hand gets clear where counting 
     expect dial.blocks(mark) == blocked.has(mark)
     for step in 0..size {
       visited = List.filled_by(size, moves => (mark + step * moves) % size)
-      expect dial.moves_to_clear(mark, step) == visited.find_where(each => not blocked.has(each))
+      expect dial.moves_to_clear(mark, step, edit work)
+        == visited.find_where(each => not blocked.has(each))
     }
   }
 }

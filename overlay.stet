@@ -1,5 +1,6 @@
 // The footprints on one track, laid over each other so that a search can treat them as one.
 
+import ./budget { Budget }
 import ./dial { Dial }
 import ./footprint { Footprint, Positive, Track }
 
@@ -48,7 +49,7 @@ pub fn Overlay.blocks(self, offset: Int) -> Bool {
 
 // Returns how many strides it takes to get from a blocked offset to one that it doesn't block, or
 // none if it blocks them all.
-pub fn Overlay.strides_to_clear(self, offset: Int, stride: Positive) -> Int? {
+pub fn Overlay.strides_to_clear(self, offset: Int, stride: Positive, edit work: Budget) -> Int? {
   require offset >= 0
 
   // A skip that stopped short would still be safe, but the search could then need billions of them.
@@ -69,5 +70,5 @@ pub fn Overlay.strides_to_clear(self, offset: Int, stride: Positive) -> Int? {
     footprint.strides_turn_evenly(@track, offset, stride, strides)
   }
 
-  @dial.moves_to_clear(@track.mark(offset), @track.mark(stride))
+  @dial.moves_to_clear(@track.mark(offset), @track.mark(stride), edit work)
 }

@@ -17,10 +17,12 @@ test "a footprint is the key's numbers wrapped round the window" (
   }
 
   overlay = Overlay(found.track(), [found])
+  var work = Budget()
   for offset in 0..size {
     expect overlay.blocks(offset) == blocked.has(offset)
     if not blocked.has(offset) { continue }
     offsets = List.filled_by(size, strides => (offset + strides * stride) % size)
-    expect overlay.strides_to_clear(offset, stride) == offsets.find_where(at => not blocked.has(at))
+    expect overlay.strides_to_clear(offset, stride, edit work)
+      == offsets.find_where(at => not blocked.has(at))
   }
 }

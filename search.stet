@@ -2,12 +2,20 @@
 
 part proofs/search
 
+import ./budget { Budget, OutOfBudget }
 import ./footprint { Footprint, Positive, reach }
 import ./modular { residue }
 import ./progression { Integer, Progression, is_term }
+import ./tally { Tally }
 import ./window { Window }
 
 must only panic explicitly
+
+// How many numbers can be tallied in one unit of a budget.
+const numbers_per_unit = 32
+
+// What it costs to lay a key out in a window.
+const units_per_key = 4
 
 pub spec fn is_blocked(keys: [Progression], start: Int, step: Int, end: Int?) -> Bool {
   any key in keys { key.meets(start, step, end) }
@@ -18,21 +26,50 @@ pub spec fn are_blocked(keys: [Progression], low: Int, high: Int, step: Int, end
   every start in low..high { is_blocked(keys, start, step, end) }
 }
 
-// Returns the least start from `low` on whose progression, up to `end`, meets none of the keys. It
-// may be past `end` or the largest Int.
-//
-// If a start fits then so does the one that's a step later. So once some window of `step` starts
-// has one that fits, every later window does too, and the first can be found by halving.
-pub fn first_fit(keys: [Progression], step: Positive, low: Int, end: Int?) -> i128? {
-  claim if result is some(start) {
+// Whether it's the least start from `low` on that isn't blocked, or none if they all are.
+pub spec fn is_first_fit(
+  found: i128?,
+  keys: [Progression],
+  step: Int,
+  low: Int,
+  end: Int?,
+) -> Bool {
+  if found is some(start) {
     start >= low
       and not is_blocked(keys, start, step, end)
       and are_blocked(keys, low, start, step, end)
   } else {
     every start: Integer { is_blocked(keys, start.value, step, end) }
   }
+}
 
-  if first_in_window(keys, step, low, end) is some(start) { return start }
+// Returns the least start from `low` on whose progression, up to `end`, meets none of the keys. It
+// may be past `end` or the largest Int.
+//
+// Skipping can get past billions of numbers at once, but is slow among many short keys. A tally's
+// cost is known beforehand, so skipping is only tried until it has cost as much.
+pub fn first_fit(keys: [Progression], step: Positive, low: Int, end: Int?) -> i128? {
+  claim is_first_fit(result, keys, step, low, end)
+
+  numbers = Tally(keys, step, low, end)
+  by_skipping(keys, step, low, end, numbers.cost / numbers_per_unit) catch OutOfBudget {} {
+    prove every start in low..low + step {
+      numbers.blocks(Integer { value: start }.value) == is_blocked(keys, start, step, end)
+    }
+
+    proof blocked_window_spreads(keys, low, step, end)
+    numbers.first_fit()
+  }
+}
+
+// If a start fits then so does the one that's a step later. So once some window of `step` starts
+// has one that fits, every later window does too, and the first can be found by halving.
+fn by_skipping(keys: [Progression], step: Positive, low: Int, end: Int?, units: Int) -> i128?
+    fails OutOfBudget {
+  claim if succeeds { is_first_fit(result, keys, step, low, end) }
+
+  var work = Budget(units)
+  if first_in_window(keys, step, low, end, edit work) is some(start) { return start }
   proof blocked_window_spreads(keys, low, step, end)
 
   // Once every key that ends has ended, waiting any longer frees nothing.
@@ -40,7 +77,7 @@ pub fn first_fit(keys: [Progression], step: Positive, low: Int, end: Int?) -> i1
   if last_end < low { return none }
   var blocked = i128(low), open = i128(last_end) + 1
   proof blocked_window_spreads(keys, open, step, end)
-  var start = try first_in_window(keys, step, open, end)
+  var start = try first_in_window(keys, step, open, end, edit work)
   while open - blocked > 1 {
     // Nothing fits up to `blocked`, and `start` is the first that fits from `open` on.
     invariant low <= blocked < open <= start and not is_blocked(keys, start, step, end)
@@ -48,7 +85,7 @@ pub fn first_fit(keys: [Progression], step: Positive, low: Int, end: Int?) -> i1
     invariant are_blocked(keys, open, start, step, end)
 
     middle = blocked + (open - blocked) / 2
-    if first_in_window(keys, step, middle, end) is some(earlier) {
+    if first_in_window(keys, step, middle, end, edit work) is some(earlier) {
       open = middle
       start = earlier
     } else {
@@ -60,15 +97,28 @@ pub fn first_fit(keys: [Progression], step: Positive, low: Int, end: Int?) -> i1
   start
 }
 
-fn first_in_window(keys: [Progression], step: Positive, base: i128, end: Int?) -> i128? {
+fn first_in_window(
+  keys: [Progression],
+  step: Positive,
+  base: i128,
+  end: Int?,
+  edit work: Budget,
+) -> i128? fails OutOfBudget {
   require Int.min_value() <= base <= i128(Int.max_value()) + 1
-  claim are_blocked(keys, base, result else (base + step), step, end)
-  claim if result is some(start) { start >= base and not is_blocked(keys, start, step, end) }
+  claim if succeeds {
+    are_blocked(keys, base, result else (base + step), step, end)
+  }
 
+  claim if succeeds and result is some(start) {
+    start >= base and not is_blocked(keys, start, step, end)
+  }
+
+  work.spend(units_per_key * keys.size)
+  work.check()
   window = Window(step, keys.filter_map(key => Footprint.of(key, base, end, step)))
   prove every start in base..base + step {
     window.is_blocked(start - base) == is_blocked(keys, start, step, end)
   }
 
-  base + try window.first_free()
+  base + try window.first_free(edit work)
 }

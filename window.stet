@@ -7,11 +7,15 @@
 
 part proofs/window
 
+import ./budget { Budget, OutOfBudget }
 import ./footprint { Footprint, Positive }
 import ./overlay { Overlay }
 import ./progression { is_term }
 
 must only panic explicitly
+
+// How many overlays can be checked for an offset in one unit of a budget.
+const checks_per_unit = 8
 
 pub type Window {
   pub readonly size: Positive,
@@ -91,23 +95,24 @@ fn Window.add(edit self, take added: Overlay) {
 
 // Dividing a run to suit a minor key can spoil it for the keys that really cover the window. So a
 // search that takes long starts afresh from where it has got to, with runs that suit those.
-pub fn Window.first_free(self) -> Int? {
-  claim @is_blocked_before(result else @size)
-  claim if result is some(offset) { 0 <= offset < @size and not @is_blocked(offset) }
+pub fn Window.first_free(self, edit work: Budget) -> Int? fails OutOfBudget {
+  claim if succeeds { @is_blocked_before(result else @size) }
+  claim if succeeds and result is some(offset) { 0 <= offset < @size and not @is_blocked(offset) }
 
-  var low: Offset = 0, budget = 8
+  var low: Offset = 0, most_tries = 8
   loop {
     // Each search picks up where the last one stopped.
     invariant @is_blocked_before(low)
     decreases @size - low
 
-    match @search(low, @main_period(budget / 4), budget) {
+    match @search(low, @main_period(most_tries / 4), most_tries, edit work) {
       :free(offset) => return offset
       :all_blocked => return none
       :blocked_before(offset) => low = offset
     }
 
-    budget = budget.saturating_mul(2)
+    work.check()
+    most_tries = most_tries.saturating_mul(2)
   }
 }
 
@@ -121,9 +126,16 @@ fn Window.main_period(self, most: Int) -> Positive {
   best
 }
 
-// Tries up to `budget` offsets from `low` on, starting with `stride` interleaved runs.
-fn Window.search(self, low: Offset, stride: Positive, budget: Int) -> Outcome {
-  proved require @is_blocked_before(low), budget >= 1
+// Tries up to `most_tries` offsets from `low` on, starting with `stride` interleaved runs. It stops
+// sooner if the budget is spent.
+fn Window.search(
+  self,
+  low: Offset,
+  stride: Positive,
+  most_tries: Int,
+  edit work: Budget,
+) -> Outcome {
+  proved require @is_blocked_before(low), most_tries >= 1
   claim match result {
     :free(offset) => offset < @size and @is_blocked_before(offset) and not @is_blocked(offset)
     :all_blocked => @is_blocked_before(@size)
@@ -132,7 +144,7 @@ fn Window.search(self, low: Offset, stride: Positive, budget: Int) -> Outcome {
 
   var runs = Heap<Run>()
   @divide(edit runs, Run { next: low, stride: 1 }, stride)
-  for tried in 0..budget {
+  for tried in 0..most_tries {
     // The first try gets past `low`, so each search makes some progress.
     invariant runs_up_to(runs, low) <= if tried == 0 { 1 } else { 0 }
     invariant is_heap(runs.items(), is_sooner)
@@ -141,12 +153,13 @@ fn Window.search(self, low: Offset, stride: Positive, budget: Int) -> Outcome {
     // Every free offset is in one of the runs, so the first free one to come up is the least.
     invariant every offset in 0..@size { @is_blocked(offset) or is_queued(runs, offset) }
 
+    if tried > 0 and work.is_spent() { break }
     run = runs.pop(is_sooner) else break
     prove runs_up_to(runs, low) == 0
-    blockers = @blockers(run.next)
+    blockers = @blockers(run.next, edit work)
     if blockers.is_empty() { return :free(run.next) }
 
-    next = @skip(run, blockers) else continue
+    next = @skip(run, blockers, edit work) else continue
     rest = Run { ..run, next, tries: run.tries + 1 }
     if @parts_for(run, blockers) is some(parts) {
       @divide(edit runs, rest, parts)
@@ -200,9 +213,10 @@ fn Window.divide(self, edit runs: Heap<Run>, run: Run, parts: Positive) {
 
 fn is_sooner(a: Run, b: Run) -> Bool { a.next < b.next }
 
-fn Window.blockers(self, offset: Offset) -> List<Overlay> {
+fn Window.blockers(self, offset: Offset, edit work: Budget) -> List<Overlay> {
   claim every each: Overlay { result.has(each) == (@holds(each) and each.covers(offset)) }
 
+  work.spend(1 + @overlays.size / checks_per_unit)
   var blockers = List<Overlay>()
   for spacing, by_remainder in @overlays {
     invariant every each: Overlay {
@@ -211,6 +225,7 @@ fn Window.blockers(self, offset: Offset) -> List<Overlay> {
     }
 
     alike = by_remainder.get(offset % spacing) else continue
+    work.spend(1 + alike.size / checks_per_unit)
     blockers.append(alike.filter(each => each.blocks(offset)))
   }
 
@@ -218,7 +233,7 @@ fn Window.blockers(self, offset: Offset) -> List<Overlay> {
 }
 
 // Returns the run's first offset that's past what any one blocker rules out, or none if that's all.
-fn Window.skip(self, run: Run, blockers: [Overlay]) -> Int? {
+fn Window.skip(self, run: Run, blockers: [Overlay], edit work: Budget) -> Int? {
   proved require every each in blockers { @holds(each) and each.covers(run.next) }
   proved require not blockers.is_empty()
   claim if result is some(next) { run.next < next < @size }
@@ -243,7 +258,7 @@ fn Window.skip(self, run: Run, blockers: [Overlay]) -> Int? {
       }
     }
 
-    strides = max(strides, try blocker.strides_to_clear(run.next, run.stride))
+    strides = max(strides, try blocker.strides_to_clear(run.next, run.stride, edit work))
   }
 
   @advance(run.next, strides, run.stride)
