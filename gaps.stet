@@ -16,6 +16,14 @@ spec fn times_covered(pieces: [Progression], n: Int) -> Int {
 
 pub spec fn Gaps.covers(self, n: Int) -> Bool { times_covered(@pieces, n) > 0 }
 
+pub fn Gaps.is_empty(self) -> Bool {
+  claim if result {
+    every n: i128 { not @covers(n) }
+  }
+
+  @pieces.is_empty()
+}
+
 pub fn Gaps.new() -> Gaps {
   claim every n: i128 { not result.covers(n) }
 
@@ -26,8 +34,10 @@ pub fn Gaps.new() -> Gaps {
 pub fn Gaps.add(edit self, gap: Progression, step: Positive) {
   proved require every n: i128 { not (@covers(n) and gap.covers(n)) }
   claim every n: i128 { @covers(n) == ((old self).covers(n) or gap.covers(n)) }
+  claim not @is_empty()
   claim never panics
 
+  prove gap.covers(gap.start)
   @pieces.push(gap)
 
   // Joining keeps a run of cuts from filling memory. It sorts the list, so it waits until that has

@@ -1,5 +1,7 @@
 // What the map knows of one series, apart from its values.
 
+part proofs/ledger
+
 import ./gaps { Gaps }
 import ./merge { Merge }
 import ./progression { Integer, Overflow, Progression, any_covers, are_apart, is_within, moved }
@@ -38,6 +40,16 @@ pub type Ledger { pub readonly pattern: Progression, held: Map<Progression, Orig
         or any key: Progression { @held.has(key) and key.covers(place + offset_of(@pattern)) }
     }
   }
+  // A series that has given nothing up holds exactly its pattern, however far that goes.
+  claim if @held.size > 0 and @gaps.is_empty() { fills(@held, @pattern) }
+
+spec fn fills(held: Map<Progression, Origin>, pattern: Progression) -> Bool {
+  opaque
+
+  every n: Integer {
+    pattern.covers(n.value) == any key: Progression { held.has(key) and key.covers(n.value) }
+  }
+}
 
 type Origin = booked | restored
 
@@ -80,6 +92,13 @@ pub fn Ledger.keys(self) -> List<Progression> {
   keys
 }
 
+// Returns the keys in any order, or just the pattern if it has only been divided.
+pub fn Ledger.undivided_keys(self) -> List<Progression> {
+  claim every n: Integer { any_covers(result, n.value) == @holds(n.value) }
+
+  if @held.is_empty() or @gaps.is_empty() { [@pattern] } else { @held.keys() }
+}
+
 // Replaces a key with pieces of it. `freed` has the rest of its numbers.
 pub fn Ledger.replace(edit self, key: Progression, pieces: [Progression], freed: [Progression]) {
   proved require @has_key(key), key.is_split_into(pieces, freed)
@@ -111,6 +130,9 @@ pub fn Ledger.replace(edit self, key: Progression, pieces: [Progression], freed:
   }
 
   prove @held.size > 0
+  prove every other: Progression {
+    @held.has(other) == (pieces.has(other) or (other != key and (old self).has_key(other)))
+  }
 
   prove every other: Progression {
     if (old @held).has(other) and other != key { are_apart(key, other) }
@@ -158,7 +180,12 @@ pub fn Ledger.replace(edit self, key: Progression, pieces: [Progression], freed:
   }
 
   if origin is :restored { return }
+  prove if freed.is_empty() and @gaps.is_empty() { fills(@held, @pattern) } by {
+    division_fills(old self, @held, key, pieces, freed)
+  }
+
   for at, gap in freed {
+    invariant if @gaps.is_empty() { at == 0 and (old @gaps).is_empty() }
     invariant every place: i128 {
       @gaps.covers(place) == ((old @gaps).covers(place) or any_covers(freed[..at], place + offset))
     }
@@ -224,6 +251,21 @@ pub fn Ledger.shift(edit self, amount: Int) {
   } by {
     if a != b {
       progression.moved_stay_apart(a, b, moved(a, amount), moved(b, amount), amount)
+    }
+  }
+
+  prove if fills(@held, @pattern) { fills(held, moved(@pattern, amount)) } by {
+    prove every n: Integer {
+      moved(@pattern, amount).covers(n.value)
+        == any key: Progression { held.has(key) and key.covers(n.value) }
+    } by {
+      spec source = Integer { value: n.value - amount }
+      prove @pattern.covers(source.value)
+        == any key: Progression { @held.has(key) and key.covers(source.value) }
+      prove every key, _ in @held {
+        held.has(moved(key, amount))
+          and moved(key, amount).covers(n.value) == key.covers(source.value)
+      }
     }
   }
 

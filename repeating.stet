@@ -655,9 +655,28 @@ pub fn RepeatingMap.earliest_start(self, step: Int, not_before: Int = 0, end: In
   claim never panics except ["deep recursion"]
 
   stride = Positive.of(step) else fail Invalid.step_not_positive
-  start = try search.first_fit(@values.keys(), stride, not_before, end)
+  start = try search.first_fit(@values.keys(), @undivided_keys(), stride, not_before, end)
   if end is some(limit) and start > limit { return none }
   progression.narrowed(start)
+}
+
+// Returns the keys, with its pattern in place of the parts of each series that has only been
+// divided.
+fn RepeatingMap.undivided_keys(self) -> List<Progression> {
+  claim every n: Integer { any_covers(result, n.value) == @is_occupied(n.value) }
+
+  var keys = List<Progression>()
+  for _, each in @ledgers {
+    invariant every n: Integer {
+      any_covers(keys, n.value) == any key: Progression {
+        @series_of_key(key) is some(series) and not _rest.has(series) and key.covers(n.value)
+      }
+    }
+
+    keys.append(each.undivided_keys())
+  }
+
+  keys
 }
 
 // One occupied number, with the key that owns it and that key's value.

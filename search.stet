@@ -4,6 +4,7 @@ part proofs/search
 
 import ./budget { Budget, OutOfBudget }
 import ./footprint { Footprint, Positive, reach }
+import ./layout { have_same_numbers }
 import ./modular { residue }
 import ./progression { Integer, Progression, is_term }
 import ./tally { Tally }
@@ -16,6 +17,9 @@ const numbers_per_unit = 32
 
 // What it costs to lay a key out in a window.
 const units_per_key = 4
+
+// A layout's first turn is long enough for all the windows that halving can take.
+const first_turn_windows = 66
 
 pub spec fn is_blocked(keys: [Progression], start: Int, step: Int, end: Int?) -> Bool {
   any key in keys { key.meets(start, step, end) }
@@ -48,17 +52,63 @@ pub spec fn is_first_fit(
 //
 // Skipping can get past billions of numbers at once, but is slow among many short keys. A tally's
 // cost is known beforehand, so skipping is only tried until it has cost as much.
-pub fn first_fit(keys: [Progression], step: Positive, low: Int, end: Int?) -> i128? {
+//
+// `undivided` has the same numbers as `keys`, with some divisions undone.
+pub fn first_fit(
+  keys: [Progression],
+  undivided: [Progression],
+  step: Positive,
+  low: Int,
+  end: Int?,
+) -> i128? {
+  proved require have_same_numbers(undivided, keys)
   claim is_first_fit(result, keys, step, low, end)
 
-  numbers = Tally(keys, step, low, end)
-  by_skipping(keys, step, low, end, numbers.cost / numbers_per_unit) catch OutOfBudget {} {
+  proof same_numbers_block_alike(undivided, keys, step, low, end)
+  numbers = Tally(undivided, step, low, end)
+  units = numbers.cost / numbers_per_unit
+  {
+    if undivided.size == keys.size {
+      by_skipping(undivided, step, low, end, units)
+    } else {
+      by_skipping_any_layout(keys, undivided, step, low, end, units)
+    }
+  } catch OutOfBudget {} {
     prove every start in low..low + step {
-      numbers.blocks(Integer { value: start }.value) == is_blocked(keys, start, step, end)
+      numbers.blocks(Integer { value: start }.value) == is_blocked(undivided, start, step, end)
     }
 
-    proof blocked_window_spreads(keys, low, step, end)
+    proof blocked_window_spreads(undivided, low, step, end)
     numbers.first_fit()
+  }
+}
+
+// Divisions usually make skipping harder, but they help if they give several series one step. So
+// three layouts take ever longer turns: the undivided one, today's, and one with a common step.
+fn by_skipping_any_layout(
+  keys: [Progression],
+  undivided: [Progression],
+  step: Positive,
+  low: Int,
+  end: Int?,
+  most_units: Int,
+) -> i128? fails OutOfBudget {
+  proved require have_same_numbers(undivided, keys)
+  claim if succeeds { is_first_fit(result, keys, step, low, end) }
+
+  proof same_numbers_block_alike(undivided, keys, step, low, end)
+  var units: Positive = first_turn_windows * units_per_key * (keys.size + 1)
+  loop {
+    decreases Int.max_value() - units
+
+    turn = min(units, most_units)
+    { return by_skipping(undivided, step, low, end, turn) } catch OutOfBudget {} {}
+    if units >= most_units { fail OutOfBudget {} }
+    { return by_skipping(keys, step, low, end, turn) } catch OutOfBudget {} {}
+    aligned = layout.aligned(undivided, end, keys.size)
+    proof same_numbers_block_alike(aligned, keys, step, low, end)
+    { return by_skipping(aligned, step, low, end, turn) } catch OutOfBudget {} {}
+    units = units.saturating_mul(4)
   }
 }
 

@@ -57,3 +57,20 @@ proof fn blocked_like_its_twin(keys: [Progression], start: Int, base: Int, step:
     if start >= base { later_start_meets(key, twin, start, step) }
   }
 }
+
+proof fn same_numbers_block_alike(
+  a: [Progression],
+  b: [Progression],
+  step: Int,
+  low: Int,
+  end: Int?,
+) {
+  require have_same_numbers(a, b)
+  claim every found: i128? {
+    is_first_fit(found, a, step, low, end) == is_first_fit(found, b, step, low, end)
+  }
+
+  prove every start: Integer {
+    is_blocked(a, start.value, step, end) == is_blocked(b, start.value, step, end)
+  }
+}
