@@ -157,7 +157,7 @@ pub fn Index.first_collision(self, key: Progression) -> Collision? {
 // Returns the first number that any of the keys shares with one in the index.
 //
 // Searching for each in turn is usually quickest, but may visit the whole index every time. So once
-// it has cost about that much, it takes turns with a sweep, and the turns get longer each time.
+// it has cost about that much, it takes ever longer turns with comparing them all at once.
 fn Index.first_collision_of_any(self, keys: [Progression]) -> Collision? {
   proved require are_all_apart(keys)
   claim @is_real(result, keys) and @is_first(result, keys)
@@ -170,7 +170,7 @@ fn Index.first_collision_of_any(self, keys: [Progression]) -> Collision? {
 
     if work.is_spent() {
       units = units.saturating_mul(4)
-      { return @sweep_for(keys, units) } catch OutOfBudget {} { work = Budget(units) }
+      { return @compare_at_once(keys, units) } catch OutOfBudget {} { work = Budget(units) }
     }
 
     earliest = sooner(earliest, @search(key, edit work))
@@ -179,12 +179,16 @@ fn Index.first_collision_of_any(self, keys: [Progression]) -> Collision? {
   earliest
 }
 
-fn Index.sweep_for(self, keys: [Progression], units: Int) -> Collision? fails OutOfBudget {
+// Only keys that meet their hull can be in the way, and often there are none.
+fn Index.compare_at_once(self, keys: [Progression], units: Int) -> Collision? fails OutOfBudget {
   proved require are_all_apart(keys)
   claim if succeeds { @is_real(result, keys) and @is_first(result, keys) }
 
-  var work = Budget(units)
-  sweep.first_collision(keys, @all_meeting(try progression.hull_of(keys)), edit work)
+  others = @all_meeting(try progression.hull_of(keys))
+  var sweeping = Budget(units), searching = Budget(units)
+  sweep.first_collision(keys, others, edit sweeping) catch OutOfBudget {} {
+    sweep.search_in_reverse(keys, others, edit searching)
+  }
 }
 
 // Whether a collision, if there is one, is at a number that one of the keys shares with its owner.

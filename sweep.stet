@@ -78,6 +78,37 @@ pub fn first_collision(
   earliest
 }
 
+// Gives the same answer by searching for each staying key among all the arriving ones. That's
+// quicker than a sweep if the staying keys have many different steps.
+pub fn search_in_reverse(
+  arriving: [Progression],
+  staying: [Progression],
+  edit work: Budget,
+) -> Collision? fails OutOfBudget {
+  proved require have_one_owner(arriving)
+  claim if succeeds {
+    is_real(result, arriving, staying) and is_first(result, arriving, staying)
+  }
+
+  var arrived = KeySet(), earliest: Collision? = none
+  for at, key in arriving {
+    invariant every other: Progression { arrived.holds(other) == arriving[..at].has(other) }
+
+    arrived.add(key)
+  }
+
+  for at, owner in staying {
+    invariant is_real(earliest, arriving, staying) and is_first(earliest, arriving, staying[..at])
+
+    work.check()
+    if arrived.first_collision(owner, edit work) is some(met) {
+      earliest = sooner(earliest, Collision { number: met.number, owner })
+    }
+  }
+
+  earliest
+}
+
 // Returns where each staying key first meets the arriving ones' hull, if it does. It can't collide
 // any sooner, and often collides just there.
 fn hull_meetings(arriving: [Progression], staying: [Progression]) -> List<Collision> {

@@ -7,7 +7,9 @@ fn expect_as_every_pair(arriving: [Progression], staying: [Progression]) {
   })
 
   var work = Budget()
-  expect first_collision(arriving, staying, edit work) == collisions.min_by(found => found.number)
+  first = collisions.min_by(found => found.number)
+  expect first_collision(arriving, staying, edit work) == first
+  expect search_in_reverse(arriving, staying, edit work) == first
 }
 
 test "a sweep finds the collision that comparing every pair finds" (

@@ -113,3 +113,15 @@ test "a series whose parts have many different steps is shifted in the big map, 
   expect map.shift(series, 1) fails Collision { number: 1_000_004, owner }
     and owner == Progression(4, 200_000)
 }
+
+test "a series that was booked around keys with many different steps is shifted back among them" {
+  var map = map_of(List.filled_by(3000, i => {
+    step = 30_000 * (i + 3000)
+    Progression(10 * i, step, end: 10 * i + 50 * step)
+  }))
+
+  series = map.insert_around(Progression(0, 1), 0, max_skips: 1_000_000).series
+  keys = map.keys_of(series)
+  map.shift(series, era)
+  expect map.shift(series, -era) == keys
+}
