@@ -1,17 +1,14 @@
 # Notes
 
 ## Open questions about the spec
-- **What if a shift can't be made?** Its ticket allows any amount and names no failure, but rules 1,
-  7 and 10 outrank that. So a shift onto another series' number is refused with a `Collision`, and
-  one whose pattern or keys would start or end outside the Ints fails with `Overflow`. Should there
-  also be a shift that skips its clashes, as `insert_around` does? We assume not.
+None.
 
 ## Rules that must always hold
 1. No number ever has two owners.
 2. A key is refused only if it would share a number. The refusal names the first such number, and
    changes nothing.
-3. A collision is found without walking the progressions, however far away it is. So are a
-   booking's clashes and a series' exceptions. A shift doesn't step through numbers either.
+3. A collision is found without walking a long or endless key, however far away it is. So are a
+   booking's clashes and a series' exceptions. A shift doesn't step through such a key either.
 4. Dividing a key keeps exactly the numbers that it covered, and a cut frees just the one number.
 5. Looking a number up finds its owner, and a walk gives each occupied number once, in order.
 6. A suggested start fits, and no earlier one does.
@@ -31,6 +28,10 @@
     value that it had. Its pattern and its exceptions have moved by the same amount.
 17. Shifting a series and then straight back gives the pattern, keys, values and exceptions that it
     had. Nothing but a shift changes a pattern.
+18. No call of the package stops a caller's release.
+19. Asking for the earliest start is never much slower than walking every occupied number, and a
+    series that has only been divided never makes a quick search stall.
+20. A key with a few numbers goes in, or is refused, about as fast as those numbers would singly.
 
 ## Other rules
 - Cutting out a key's only number removes the key, and drops its value.

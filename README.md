@@ -110,17 +110,26 @@ out the same one twice. A series ends when it has no key left. Any call with its
 none and changes nothing.
 
 **Only use a handle with the map that gave it out.** Another map won't notice the mistake. There the
-handle may name an unrelated series, which the call would then read, change or cancel.
+handle may name an unrelated series, which the call would then read, change or cancel. Going back to
+a saved copy of a map, as an undo does, may reuse handles too. So discard any that it gave out after
+the copy was saved.
 
 Only `cut`, `divide`, `insert_around` and `set_all` need values that can be copied.
+
+**A value that can't be copied is dropped if `insert` or `restore` doesn't store it,** whether the
+call fails or the series has ended. To keep the value, check first. `insert` succeeds if
+`first_collision(key)` is none. `restore` does if `pattern_of(series)` gives a pattern that `has` the
+number, and `owner(number)` is none.
 
 ## Speed
 bench/main.stet times the map at large sizes.
 - A lookup takes a few index searches for each *different* step in the map: about 1 µs among a
   million keys with one step, and 0.3 ms among 5,000 different steps.
-- An insertion also does a short calculation for each phase in use that could meet the new key,
-  however far off its keys are, and for each of those keys that's within the new one's span. At worst
-  that's every key, as when an endless key goes in among many single numbers.
+- An insertion costs at most about a lookup for each of the key's numbers, wherever it lies. A long
+  or endless key isn't walked. It takes a short calculation for each key that it could meet, and at
+  worst that's every key, as when an endless key goes in among many single numbers.
+- Keys with up to 16 numbers are also listed by those, at about 100 bytes a number. Until more than
+  500 of them share a step, it doesn't count as a different step for a lookup or another such key.
 - A walk starts by visiting every key, and then takes a heap operation for each number.
 - A division builds all of its parts, at about 200 bytes each, and has no limit on their count. So a
   count in the billions runs out of memory.
@@ -130,16 +139,22 @@ bench/main.stet times the map at large sizes.
 - `keys_of`, `set_all` and `cancel` visit only that series' keys. A walk of its exceptions starts by
   visiting each stretch or part that it has given up, and then takes a heap operation for each
   exception or restored number.
-- A shift costs about a removal and an insertion for each of the series' keys, however many numbers
-  or exceptions it has. Those keys aren't compared with each other, but each is searched for among
-  the other series' keys, as an insertion's is.
+- A shift costs about a removal and an addition for each of the series' keys, however many numbers
+  or exceptions it has, and usually at most a few passes over the other keys: under 0.1 s for 20,000
+  keys among 100,000. It can cost more only if many other keys cross the shifted pattern. For
+  instance, 100,000 keys in the exceptions of a series whose parts have 200 different steps take 8 s.
 - Cutting each occurrence of an undivided series as it passes takes no more memory as time goes on.
   An ended series takes none, though the map's tables keep their capacity for later use.
-- `earliest_start` skips blocked stretches by arithmetic, and treats keys with the same step as one.
-  It usually takes from one to 65 passes over the keys, at about a second a pass for a million. But
-  it solves a covering problem, for which no method is known that's always fast, and it has no time
-  limit. It can take over a minute if keys with *different* steps and billions of numbers only just
-  cover a huge step between them, as when such a key is divided and a part is divided again.
+- `earliest_start` skips blocked stretches by arithmetic, and treats keys with the same step as one,
+  as it does a series that has only been divided. That usually takes from one to 65 passes over the
+  keys. Once it has cost as much as going through the occupied numbers would, it does that instead,
+  in a table of up to 128 MB. So it's never much slower than a walk, and usually far quicker.
+
+**Which searches may still be slow.** `earliest_start` solves a covering problem, for which no
+method is known that's always fast, and it has no time limit. It can take minutes or far longer if
+the new step is in the billions or more, and keys with *different* steps and billions of numbers
+only just cover it between them. Those can be separate series, or the parts of one that was divided
+unevenly and has also given up a number, by a cut, a skip or a removal.
 
 ## What's proved
 **Keys and collisions**
@@ -214,9 +229,13 @@ bench/main.stet times the map at large sizes.
   - `earliest_start` skips long blocked stretches, even of a key that's in many pieces;
   - a booking, a walk of exceptions and a shift don't step through a series' numbers;
   - listing or cancelling a series, or walking its exceptions, doesn't visit the other series;
-  - shifting one of many series that all have the same step doesn't visit the others. With
-    different steps, a shift may visit them all for each key that it moves, which can take minutes
-    (see REVIEWS.md).
+  - shifting one of many series that all have the same step doesn't visit the others;
+  - shifting a series of many keys doesn't compare each of them with most of the map's;
+  - a short key isn't compared with most of the map's keys;
+  - dividing a series, however often, doesn't stall a search.
+- That a search keeps up with a walk, which test/search_speed.stet times.
+- That a program which calls the package can be released. The scripts in test/ release this page's
+  examples, a program that makes every call, and one whose values can't be copied.
 - Which number a shift's `Overflow` names, if several wouldn't fit.
 - Memory: that ended series, and an undivided series' occurrences that are cut as they pass, don't
   use it up.

@@ -1,4 +1,5 @@
 # Reviews
+The bugs below have since been mended, and the owner has settled the questions.
 
 ## 2027-01-08, after `shift` was added
 One bug, a stall. No wrong answer, lost value or panic was seen.
