@@ -8,10 +8,6 @@ proof fn term_remainder(start: Int, step: Int, term: Int, divisor: Int) {
   residue_repeats(start, divisor, step / divisor * ((term - start) / step))
 }
 
-spec fn whole_part(n: Int, divisor: Int) -> Int {
-  if divisor < 1 { 0 } else if n % divisor < 0 { n / divisor - 1 } else { n / divisor }
-}
-
 // Two numbers with the same remainder are whole steps apart.
 proof fn same_residue_is_term(start: Int, step: Int, n: Int) {
   require step >= 1, start <= n, residue(start, step) == residue(n, step)
@@ -46,14 +42,6 @@ proof fn phase_is_mark(key: Progression, n: Int, step: Int, low: Int) {
   spec common = step.gcd(key.step)
   claim modular.lands(position, key.step % step, step, residue(n, step) - low, made)
   claim position % common <= residue(n, step) - low
-
-  spec laps = whole_part(n, step)
-    - whole_part(key.start, step)
-    - whole_part(residue(key.start, step) - low, step)
-  prove position + key.step * made == residue(n, step) - low + laps * step
-  residue_repeats(residue(n, step) - low, step, laps)
-  modular.reduced_hand(position, key.step, step, made)
-  residue_repeats(position, common, key.step / common * made - step / common * laps)
 }
 
 // The search skips no key that meets the one that it's looking for.
@@ -67,15 +55,11 @@ proof fn skipped_is_apart(key: Progression, visited: Progression, skipped: Progr
   if is_same_lane {
     if skipped.start <= reach(visited) { lane_overlap_meets(visited, skipped) }
     same_residue_is_term(visited.start, step, skipped.start)
-    progression.terms_are_apart(visited.start, step, reach(visited), skipped.start)
   }
 
   prove every n: i128 {
     if key.covers(n) and skipped.covers(n) { false }
   } by {
     term_remainder(skipped.start, step, n, step)
-    if is_same_lane {
-      prove progression.sequel(visited) is some(rest) and rest.covers(n)
-    }
   }
 }
