@@ -70,6 +70,7 @@ pub fn Index.remove(edit self, key: Progression) {
   proved require @holds(key)
   claim every other: Progression { @holds(other) == (other != key and (old self).holds(other)) }
 
+  prove key.covers(key.start)
   if @owners.has(key.start) and numbers_if_few(key) is some(numbers) {
     @listed.remove(key)
     for at, number in numbers {
@@ -165,7 +166,6 @@ fn Index.first_collision_of_any(self, keys: [Progression]) -> Collision? {
   var units = @unlisted.size() + @listed.size() + 8 * keys.size
   var earliest: Collision? = none, work = Budget(units)
   for at, key in keys {
-    // This is the first collision of the keys so far.
     invariant @is_real(earliest, keys) and @is_first(earliest, keys[..at])
 
     if work.is_spent() {

@@ -2,6 +2,7 @@
 
 part proofs/ledger
 
+import ./footprint { Positive }
 import ./gaps { Gaps }
 import ./merge { Merge }
 import ./progression { Integer, Overflow, Progression, any_covers, are_apart, is_within, moved }
@@ -55,6 +56,9 @@ type Origin = booked | restored
 
 // How far a pattern's numbers are above their places in the gaps.
 fn offset_of(pattern: Progression) -> u64 { u64(i128(pattern.start) - Int.min_value()) }
+
+// With this conversion inside `replace`, each caller's release would have to prove all of that.
+fn step_of(pattern: Progression) -> Positive { pattern.step }
 
 pub spec fn Ledger.has_key(self, key: Progression) -> Bool {
   if @held.size == 0 { key == @pattern } else { @held.has(key) }
@@ -204,7 +208,7 @@ pub fn Ledger.replace(edit self, key: Progression, pieces: [Progression], freed:
       moved(gap, -i128(offset)).covers(place) == gap.covers(place + offset)
     }
 
-    @gaps.add(moved(gap, -i128(offset)), @pattern.step)
+    @gaps.add(moved(gap, -i128(offset)), step_of(@pattern))
   }
 }
 

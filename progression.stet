@@ -367,7 +367,13 @@ pub fn hull_of(keys: [Progression]) -> Progression? {
   }
 
   var hull = copy try keys.first()
-  for key in keys { hull = hull_of_two(hull, key) }
+  for at, key in keys {
+    invariant every n: i128 {
+      if any_covers(keys[..at], n) { hull.covers(n) }
+    }
+
+    hull = hull_of_two(hull, key)
+  }
 
   hull
 }

@@ -96,6 +96,7 @@ fn by_skipping_any_layout(
   proved require have_same_numbers(undivided, keys)
   claim if succeeds { is_first_fit(result, keys, step, low, end) }
 
+  proof same_numbers_block_alike(undivided, keys, step, low, end)
   var units: Positive = first_turn_windows * units_per_key * (keys.size + 1)
   loop {
     decreases Int.max_value() - units

@@ -64,6 +64,7 @@ pub fn first_collision(
     }
 
     prove every key in alike { arriving.has(key) and key.step == step }
+    prove every key in arriving { key.step != step or alike.has(key) }
 
     // There may be many steps, so leave out the keys that can't beat the collision so far.
     others = meetings.filter(met => sooner(earliest, met) != earliest).map(met => met.owner)
@@ -245,6 +246,7 @@ fn sweep(
   turns = turns_of(arriving, staying)
   var earliest = known, arrived = Ongoing(), stayed = Ongoing()
   for at, turn in turns {
+    invariant improves(earliest, known, arriving, staying)
     invariant every key: Progression {
       if arrived.holds(key) { arriving.has(key) }
     }
@@ -328,6 +330,10 @@ fn Ongoing.drop_ended(edit self, now: i128) {
   }
 
   while @by_last.first() is some(first) and first.key < now {
+    invariant every key: Progression {
+      @holds(key) == (old self).holds(key) or (not @holds(key) and key.ends_before(now))
+    }
+
     decreases @by_last.size
 
     (last, ended) = (first.key, first.value)

@@ -118,6 +118,8 @@ pub fn Tally.first_fit(self) -> i128? {
 
   var earliest: i128? = none, done = 0
   while done < @step {
+    invariant done >= 0
+      and if earliest is some(found) { found >= @low and not @blocks(found) } else { true }
     invariant every start: Integer {
       if @is_in_phases(start.value, 0, done) {
         @blocks(start.value) or (earliest is some(found) and found <= start.value)
@@ -130,7 +132,10 @@ pub fn Tally.first_fit(self) -> i128? {
     if earliest is some(found) and found < i128(@low) + done { break }
     lasts = @last_numbers(done)
     least = lasts.min() else panic("a pass has at least one phase")
-    if least < forever_taken { earliest = min(least + @step, earliest else (least + @step)) }
+    if least < forever_taken {
+      prove not @blocks(Integer { value: least + @step }.value)
+      earliest = min(least + @step, earliest else (least + @step))
+    }
 
     done += lasts.size
   }
@@ -152,7 +157,9 @@ fn Tally.last_numbers(self, first_phase: Int) -> List<i128> {
   var lasts =
     List.filled_by(min(@width, @step - first_phase), at => i128(@low) + first_phase + at - @step)
   spec width = lasts.size
+  prove every at in 0..width { @phase(lasts[at] + @step) == first_phase + at }
   for at, tail in @tails {
+    invariant lasts.size == width and @are_in_their_phases(lasts, first_phase)
     invariant every start: Integer {
       if @is_in_phases(start.value, first_phase, width) {
         @is_taken(lasts, first_phase, start.value)
@@ -181,6 +188,7 @@ fn Tally.record(self, tail: Tail, edit lasts: [i128], first_phase: Int) {
   shift = tail.step % @step
   var phase = Int((tail.first - @low).floor_mod(@step))
   for at in 0..tail.count {
+    invariant 0 <= phase < @step
     invariant phase == @phase(tail.number(at)) and @are_in_their_phases(lasts, first_phase)
     invariant every start: Integer {
       if @is_in_phases(start.value, first_phase, lasts.size) {

@@ -106,7 +106,7 @@ proof fn is_exact(
   }
 }
 
-proof fn same_remainder(a: Int, b: Int, divisor: Int) {
+pub proof fn same_remainder(a: Int, b: Int, divisor: Int) {
   require a >= 0, b >= 0, divisor >= 1
   claim ((a - b) % divisor == 0) == (a % divisor == b % divisor)
   claim if a % divisor == b % divisor { (a - b) / divisor == a / divisor - b / divisor }

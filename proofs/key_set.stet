@@ -8,6 +8,10 @@ proof fn term_remainder(start: Int, step: Int, term: Int, divisor: Int) {
   residue_repeats(start, divisor, step / divisor * ((term - start) / step))
 }
 
+spec fn whole_part(n: Int, divisor: Int) -> Int {
+  if divisor < 1 { 0 } else if n % divisor < 0 { n / divisor - 1 } else { n / divisor }
+}
+
 // Two numbers with the same remainder are whole steps apart.
 proof fn same_residue_is_term(start: Int, step: Int, n: Int) {
   require step >= 1, start <= n, residue(start, step) == residue(n, step)
@@ -42,6 +46,32 @@ proof fn phase_is_mark(key: Progression, n: Int, step: Int, low: Int) {
   spec common = step.gcd(key.step)
   claim modular.lands(position, key.step % step, step, residue(n, step) - low, made)
   claim position % common <= residue(n, step) - low
+
+  spec laps = whole_part(n, step)
+    - whole_part(key.start, step)
+    - whole_part(residue(key.start, step) - low, step)
+  prove position + key.step * made == residue(n, step) - low + laps * step
+  residue_repeats(residue(n, step) - low, step, laps)
+  modular.reduced_hand(position, key.step, step, made)
+  residue_repeats(position, common, key.step / common * made - step / common * laps)
+}
+
+// A later key of a lane has only numbers that an earlier one would go on to.
+proof fn later_is_in_sequel(earlier: Progression, later: Progression, n: i128) {
+  spec step = earlier.step
+
+  require later.step == step, residue(later.start, step) == residue(earlier.start, step)
+  require reach(earlier) < reach(later), are_apart(earlier, later), later.covers(n)
+
+  claim n > reach(earlier) and progression.sequel(earlier) is some(rest) and rest.covers(n)
+
+  if later.start <= reach(earlier) { lane_overlap_meets(earlier, later) }
+  same_residue_is_term(earlier.start, step, later.start)
+  progression.terms_are_apart(earlier.start, step, reach(earlier), later.start)
+  term_remainder(later.start, step, n, step)
+  term_remainder(earlier.start, step, reach(earlier), step)
+  residue_repeats(reach(earlier), step, 1)
+  same_residue_is_term(reach(earlier) + step, step, n)
 }
 
 // The search skips no key that meets the one that it's looking for.
@@ -50,16 +80,13 @@ proof fn skipped_is_apart(key: Progression, visited: Progression, skipped: Progr
   claim are_apart(key, skipped)
 
   spec step = visited.step
-  spec is_same_lane = residue(skipped.start, step) == residue(visited.start, step)
   prove skipped.step == step
-  if is_same_lane {
-    if skipped.start <= reach(visited) { lane_overlap_meets(visited, skipped) }
-    same_residue_is_term(visited.start, step, skipped.start)
-  }
-
   prove every n: i128 {
     if key.covers(n) and skipped.covers(n) { false }
   } by {
     term_remainder(skipped.start, step, n, step)
+    if residue(skipped.start, step) == residue(visited.start, step) {
+      later_is_in_sequel(visited, skipped, n)
+    }
   }
 }

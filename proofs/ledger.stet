@@ -19,4 +19,5 @@ proof fn division_fills(
   claim fills(held, before.pattern)
 
   prove every n: Integer { before.pattern.covers(n.value) == before.holds(n.value) }
+  prove every n: Integer { key.covers(n.value) == any_covers(pieces, n.value) }
 }

@@ -162,9 +162,13 @@ proof fn laps_stay(
     spec laps = (position + step * made) / size
     spec at = (position + step * made) % size
     if laps > 0 {
+      prove laps <= (position + step * moves) / size
       prove not lands(first, drift, step, mark - 1, laps - 1)
       spec times = first_steps + lap_steps * (laps - 1) - made
+      prove at == position + step * made - size * laps
+      prove drift * (laps - 1) == (step * lap_steps - size) * (laps - 1)
       prove first + drift * (laps - 1) == at + times * step
+      residue_repeats(at, step, times)
     }
   }
 }

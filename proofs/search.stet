@@ -69,4 +69,8 @@ proof fn same_numbers_block_alike(
   claim every found: i128? {
     is_first_fit(found, a, step, low, end) == is_first_fit(found, b, step, low, end)
   }
+
+  prove every start: Integer {
+    is_blocked(a, start.value, step, end) == is_blocked(b, start.value, step, end)
+  }
 }

@@ -23,6 +23,10 @@ spec fn Tally.is_taken(self, lasts: [i128], first_phase: Int, start: Int) -> Boo
 proof fn cycle_returns(key_step: Int, step: Positive) {
   require 1 <= key_step <= Int.max_value()
   claim key_step * (step / step.gcd(key_step)) % step == 0
+
+  spec common = step.gcd(key_step)
+  prove step == common * (step / common) and key_step == common * (key_step / common)
+  modular.is_multiple(key_step * (step / common), step, key_step / common)
 }
 
 // What one of a tail's numbers blocks, and where the next one lies.
@@ -42,6 +46,26 @@ proof fn number_has_phase(tally: Tally, tail: Tail, at: Int) {
         == (tally.phase(start.value) == tally.phase(number))
     }
   }
+
+  prove number >= tally.low and tail.number(at + 1) == number + tail.step
+  remainder_of_sum(number - tally.low, tail.step, tally.step)
+  prove every start: Integer {
+    if start.value >= tally.low {
+      ((number - start.value) % tally.step == 0)
+        == (tally.phase(start.value) == tally.phase(number))
+    }
+  } by {
+    footprint.same_remainder(number - tally.low, start.value - tally.low, tally.step)
+  }
+}
+
+proof fn remainder_of_sum(a: Int, b: Int, divisor: Int) {
+  require a >= 0, b >= 0, divisor >= 1
+
+  spec sum = a % divisor + b % divisor
+  claim (a + b) % divisor == if sum < divisor { sum } else { sum - divisor }
+
+  modular.residue_repeats(sum, divisor, a / divisor + b / divisor)
 }
 
 // Each of the key's numbers is whole cycles from one in the tail, and so is in the same phase.
@@ -75,6 +99,7 @@ proof fn tail_is_exact(
     0
   }
 
+  prove key.step * cycle == step * laps and laps >= 1
   prove every n: Integer {
     if key.meets_at(n.value, start, step, end) { tail.blocks(start, step) }
   } by {
@@ -83,7 +108,11 @@ proof fn tail_is_exact(
     spec at = modular.residue(moves, cycle)
     spec cycles = (at - moves) / cycle
     prove n.value == tail.number(moves) and at == moves + cycle * cycles
+    prove tail.is_endless or (moves < tail.count and moves <= at)
+    prove at < tail.count
     prove tail.number(at) == n.value + laps * cycles * step
+    modular.residue_repeats(n.value - start, step, laps * cycles)
+    prove tail.blocks_at(at, start, step)
   }
 
   prove every at in 0..tail.count {
@@ -93,5 +122,8 @@ proof fn tail_is_exact(
     spec number = first + key.step * (passed + at + cycle * cycles)
     prove number == tail.number(at) + laps * cycles * step and number >= start
     progression.term_after(key.start, key.step, first, passed + at + cycle * cycles)
+    modular.residue_repeats(tail.number(at) - start, step, laps * cycles)
+    prove is_within(number, reach(key, end))
+    prove key.meets_at(Integer { value: number }.value, start, step, end)
   }
 }
