@@ -97,7 +97,7 @@ fn main() {
 
 If more than `max_skips` numbers clash, or none is free, `insert_around` fails with the `Collision`
 that `insert` would. Two endless keys that meet clash forever, so no allowance covers that. A
-negative one is `Invalid`.
+negative one is `Invalid`, even if nothing clashes.
 
 A shift moves a series' pattern, keys and exceptions together, and it's the only call that changes a
 pattern. The series keeps its handle, and each key keeps its step and its value. It fails with
