@@ -1,7 +1,5 @@
+import ./tests/fixtures { bottom, top }
 import ./tests/model { Plain }
-
-const top = Int.max_value()
-const bottom = Int.min_value()
 
 test "two keys share the numbers that counting finds in both" (a: Plain, b: Plain) {
   numbers = b.numbers()

@@ -1,7 +1,8 @@
 // A search of a small map is nearly always a tally, so these try skipping by itself too.
 
 import random
-import ./tests/model { Plain, Small, map_of }
+import ./tests/fixtures { map_of }
+import ./tests/model { Plain, Small }
 
 fn expect_agreement(keys: [Progression], step: Positive, low: Int, end: Int?) {
   expect by_skipping(keys, step, low, end, Int.max_value())

@@ -1,3 +1,4 @@
+import ./tests/fixtures { bottom, top }
 import ./tests/model { Plain, Small, counted }
 
 type NewStep = Int where 1 <= it <= 24
@@ -20,7 +21,6 @@ test "in passes of any width, a tally finds the start that counting does" (
 }
 
 test "however long a key is, a tally visits at most one of its numbers for each phase" {
-  (bottom, top) = (Int.min_value(), Int.max_value())
   tally = Tally([Progression(bottom, 2), Progression(bottom + 1, 2, end: top)], 10, bottom, none)
   expect tally.cost == 10 and tally.first_fit() == i128(top) + 2
 }

@@ -1,9 +1,5 @@
 import repeating { Clash, Collision, Invalid, Overflow, Progression, RepeatingMap }
-import ./model { map_of }
-
-const top = Int.max_value()
-const bottom = Int.min_value()
-const far = 1_000_000_000_000_000_000
+import ./fixtures { bottom, huge, map_of, top }
 
 test "a booking skips its clashes, if it's allowed that many and something is free" {
   block = Progression(10, 1, end: 20)
@@ -38,11 +34,11 @@ test "endless keys that first meet past the largest Int are refused too" {
 }
 
 test "a distant clash is skipped at once, and found again after a division" {
-  var map = map_of([Progression.single(far)])
+  var map = map_of([Progression.single(huge)])
   series = map.insert_around(Progression(0, 1), 9, 1).series
-  expect map.keys_of(series) == [Progression(0, 1, end: far - 1), Progression(far + 1, 1)]
-  map.divide(Progression(0, 1, end: far - 1), 3)
-  expect (try map.exceptions(series)).list() == [far]
+  expect map.keys_of(series) == [Progression(0, 1, end: huge - 1), Progression(huge + 1, 1)]
+  map.divide(Progression(0, 1, end: huge - 1), 3)
+  expect (try map.exceptions(series)).list() == [huge]
 }
 
 test "a booking whose rest would start past the largest Int changes nothing" {
@@ -58,7 +54,7 @@ test "a booking fails at once, even with too many clashes to list" {
   var map = map_of([Progression(1, 2, end: top), Progression(2, 2, end: top)])
   expect map.insert_around(Progression(0, 1), 9, top - 1) fails Collision { number: 1, .. }
   expect map.insert_around(Progression(0, 1), 9, top) fails Overflow { .. }
-  expect map.insert_around(Progression(5, 1, end: far), 9, top) fails Collision { number: 5, .. }
+  expect map.insert_around(Progression(5, 1, end: huge), 9, top) fails Collision { number: 5, .. }
 
   map.insert(Progression(bottom, 1, end: -1), 2)
   expect map.insert_around(Progression(bottom, 1, end: top), 9, top) fails Collision { .. }

@@ -2,13 +2,11 @@
 
 import random
 import repeating { Progression }
-import ./model { map_of }
-
-const far = 5_000_000_000_000_000_000
+import ./fixtures { huge, map_of }
 
 test "a search is as quick after a second division as before the first" {
   (key, step, start) =
-    (Progression(0, 49_727, end: far), 1_159_332_623_079, 4_942_351_025_984_790_511)
+    (Progression(0, 49_727, end: 5 * huge), 1_159_332_623_079, 4_942_351_025_984_790_511)
   var map = map_of([key])
   expect map.earliest_start(step) == start
   parts = try map.divide(key, 40)
@@ -19,8 +17,8 @@ test "a search is as quick after a second division as before the first" {
 
 test "however often long series are divided, the earliest start stays the same" (seed: u64) {
   var rng = random.new(seed)
-  (first, unit, count) = (rng.below(far / 5), 1 + rng.below(2 << rng.below(24)), 1 + rng.below(3))
-  var map = map_of(Progression(first, unit, end: far).divide(count))
+  (first, unit, count) = (rng.below(huge), 1 + rng.below(2 << rng.below(24)), 1 + rng.below(3))
+  var map = map_of(Progression(first, unit, end: 5 * huge).divide(count))
   step = 1 + rng.below(2 << (30 + rng.below(20)))
   start = map.earliest_start(step)
   for _ in 0..12 {
@@ -32,7 +30,7 @@ test "however often long series are divided, the earliest start stays the same" 
 
 // Here it's the patterns that differ in their steps, and the first divisions that make up for it.
 test "series that were divided to match each other can be divided again" {
-  (key, step) = (Progression(0, 49_727, end: far), 1_159_332_623_079)
+  (key, step) = (Progression(0, 49_727, end: 5 * huge), 1_159_332_623_079)
   parts = key.divide(40)
   var map = map_of(parts[0].divide(2) + parts[1..] + [Progression(1, 41, end: 40_000)])
   start = map_of([key]).earliest_start(step)

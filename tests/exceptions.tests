@@ -1,15 +1,18 @@
 import repeating { Collision, Invalid, Overflow, Progression, RepeatingMap }
+import ./fixtures { bottom, top, yoga_with_holidays }
 
-const top = Int.max_value()
-const bottom = Int.min_value()
-
-test "a series' holidays are its exceptions, whoever owns them since" {
+test "a series has no exceptions at first, and lists them in order however they were cut" {
   var map = RepeatingMap<Text>()
   yoga = map.insert(Progression(0, 7), "yoga")
   expect (try map.exceptions(yoga)).count() == 0
   map.cut(35)
   map.cut(14)
   expect (try map.exceptions(yoga)).list() == [14, 35]
+}
+
+test "a series' holidays are its exceptions, whoever owns them since" {
+  var map = RepeatingMap<Text>()
+  yoga = yoga_with_holidays(edit map)
   map.insert(Progression.single(14), "party")
   expect (try map.exceptions(yoga, 14, 35)).list() == [14, 35]
   expect (try map.exceptions(yoga, 15, 34)).count() == 0
@@ -67,9 +70,7 @@ test "a series is walked and cancelled without visiting the others" {
 
 test "only a free number of the pattern can be restored" {
   var map = RepeatingMap<Text>()
-  yoga = map.insert(Progression(0, 7), "yoga")
-  map.cut(14)
-  map.cut(35)
+  yoga = yoga_with_holidays(edit map)
   map.insert(Progression.single(14), "party")
   expect map.restore(yoga, 14, "extra") fails Collision { number: 14, owner }
     and owner == Progression.single(14)

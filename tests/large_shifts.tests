@@ -1,7 +1,7 @@
 // None of these would finish if each of a series' keys were compared with most of the map's.
 
 import repeating { Collision, Progression, RepeatingMap }
-import ./model { big_map, map_of }
+import ./fixtures { big_map, map_of }
 
 test "a much-cut series is shifted before all of the big map's numbers" {
   var map = big_map()

@@ -1,8 +1,6 @@
 import repeating { Collision, Invalid, Overflow, Progression, RepeatingMap }
-import ./model { Plain, Small, SmallStep, horizon, map_of, numbers_of }
-
-const top = Int.max_value()
-const bottom = Int.min_value()
+import ./fixtures { bottom, map_of, top }
+import ./model { Plain, Small, SmallStep, horizon, numbers_of }
 
 test "a refusal names the first number shared with any key, and changes nothing" {
   var map = RepeatingMap<Text>()

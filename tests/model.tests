@@ -1,7 +1,7 @@
 // A slow, plain reading of the spec for the tests to compare with. It finds everything by counting,
-// and calls none of the package's arithmetic.
+// and only uses the package to make a key or to read its fields.
 
-import repeating { Progression, RepeatingMap }
+import repeating { Progression }
 
 // The steps' least common multiple is 840, and no end is past 80. So anything that ever happens
 // among small keys has happened by the horizon.
@@ -30,21 +30,4 @@ pub fn counted(start: Int, step: Int, end: Int?) -> List<Int> {
   }
 
   numbers
-}
-
-// Stores each key's position under it, and leaves out any that collides with an earlier one.
-pub fn map_of(keys: [Progression]) -> RepeatingMap<Int> {
-  var map = RepeatingMap<Int>()
-  for at, key in keys {
-    if map.first_collision(key) is none { map.insert(key, at) }
-  }
-
-  map
-}
-
-// Every 200,000 from each even number below that, which is all the even numbers from 0 on.
-pub fn big_map() -> RepeatingMap<Int> {
-  var map = RepeatingMap<Int>()
-  for i in 0..100_000 { map.insert(Progression(2 * i, 200_000), i) }
-  map
 }

@@ -1,8 +1,6 @@
 import repeating { Invalid, Overflow, Progression }
+import ./fixtures { bottom, top }
 import ./model { Plain, Small, SmallStep, numbers_of }
-
-const top = Int.max_value()
-const bottom = Int.min_value()
 
 expect Progression(4, 0) fails :step_not_positive
 expect Progression(4, -6) fails :step_not_positive

@@ -1,10 +1,7 @@
 import random
 import repeating { Invalid, Overflow, Progression, RepeatingMap }
-import ./model { Plain, Small, counted, map_of }
-
-const top = Int.max_value()
-const bottom = Int.min_value()
-const huge = 1_000_000_000_000_000_000
+import ./fixtures { bottom, huge, map_of, top }
+import ./model { Plain, Small, counted }
 
 test "the earliest start depends on the step, and on when keys end" {
   map = map_of([Progression(0, 6), Progression(1, 6, end: 100)])

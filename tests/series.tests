@@ -1,12 +1,6 @@
 import bytes
 import repeating { Collision, Progression, RepeatingMap, Series }
-
-fn yoga_with_holidays(edit map: RepeatingMap<Text>) -> Series {
-  yoga = map.insert(Progression(0, 7), "yoga")
-  map.cut(14)
-  map.cut(35)
-  yoga
-}
+import ./fixtures { yoga_with_holidays }
 
 test "the parts of a cut key stay in its series" {
   var map = RepeatingMap<Text>()

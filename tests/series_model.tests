@@ -1,7 +1,8 @@
 // Compares the calls on series with a table of who has each number.
 
 import repeating { Clash, Collision, Invalid, Overflow, Progression, RepeatingMap, Series }
-import ./model { Plain, Small, SmallStep, horizon, map_of, numbers_of }
+import ./fixtures { map_of }
+import ./model { Plain, Small, SmallStep, horizon, numbers_of }
 
 // Which of the series so far an action is for, whether or not it has ended.
 type Pick = Int where 0 <= it <= 5

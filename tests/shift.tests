@@ -1,7 +1,5 @@
 import repeating { Collision, Invalid, Overflow, Progression, RepeatingMap }
-
-const top = Int.max_value()
-const bottom = Int.min_value()
+import ./fixtures { bottom, huge, top, yoga_with_holidays }
 
 test "a shifted series keeps its handle and frees its old numbers" {
   var map = RepeatingMap<Text>()
@@ -14,9 +12,7 @@ test "a shifted series keeps its handle and frees its old numbers" {
 
 test "each key takes its own value along, and restoring goes by the shifted pattern" {
   var map = RepeatingMap<Text>()
-  yoga = map.insert(Progression(0, 7), "yoga")
-  map.cut(14)
-  map.cut(35)
+  yoga = yoga_with_holidays(edit map)
   map.insert(Progression.single(14), "party")
   map.restore(yoga, 35, "extra")
   expect map.shift(yoga, 2) == [
@@ -78,13 +74,12 @@ test "a shift by 0 changes nothing, and nor does one of an ended series" {
 }
 
 test "a shift doesn't step through the numbers" {
-  far = 1_000_000_000_000_000_000
   var map = RepeatingMap<Text>()
-  all = map.insert(Progression(0, 1, end: far), "all")
+  all = map.insert(Progression(0, 1, end: huge), "all")
   map.cut(5)
-  expect map.shift(all, 2 * far)
-    == [Progression(2 * far, 1, end: 2 * far + 4), Progression(2 * far + 6, 1, end: 3 * far)]
-  expect (try map.exceptions(all)).list() == [2 * far + 5]
+  expect map.shift(all, 2 * huge)
+    == [Progression(2 * huge, 1, end: 2 * huge + 4), Progression(2 * huge + 6, 1, end: 3 * huge)]
+  expect (try map.exceptions(all)).list() == [2 * huge + 5]
 }
 
 test "each of many series is shifted without visiting the others" {

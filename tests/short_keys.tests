@@ -2,7 +2,7 @@
 
 import random
 import repeating { Collision, Progression, RepeatingMap }
-import ./model { big_map, map_of }
+import ./fixtures { big_map, map_of }
 
 test "short keys go in before all of the big map's numbers" {
   var map = big_map()

@@ -1,7 +1,6 @@
 import repeating { Overflow, Progression, RepeatingMap }
-import ./model { Plain, Small, counted, map_of }
-
-const top = Int.max_value()
+import ./fixtures { map_of, top }
+import ./model { Plain, Small, counted }
 
 test "a walk interleaves the keys, and includes both of its ends" {
   var map = RepeatingMap<Text>()
