@@ -83,6 +83,21 @@ test "only a free number of the pattern can be restored" {
   expect (try map.exceptions(yoga)).list() == [14]
 }
 
+test "restoring a cut number doesn't join the keys around it" {
+  var map = RepeatingMap<Text>()
+  term = Progression(0, 7, end: 28)
+  yoga = map.insert(term, "yoga")
+  map.cut(14)
+  map.restore(yoga, 14, "yoga")
+  keys: List<Progression> = [
+    Progression(0, 7, end: 7),
+    Progression.single(14),
+    Progression(21, 7, end: 28),
+  ]
+  expect (try map.exceptions(yoga)).count() == 0 and map.keys_of(yoga) == keys
+  expect map.remove(term) is none and map.keys() == keys
+}
+
 test "a restored number that's given up again is an exception just once" {
   var map = RepeatingMap<Text>()
   yoga = map.insert(Progression(0, 7), "yoga")

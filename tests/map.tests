@@ -106,6 +106,14 @@ test "a refused division changes nothing" {
   expect map.keys() == [key]
 }
 
+test "a count of parts only matters for a key in the map, but an allowance always does" {
+  var map = map_of([Progression(0, 7)])
+  expect map.divide(Progression(0, 14), 0) is none
+  expect map.divide(Progression(0, 7), 0) fails Invalid.parts_not_positive
+  expect map.insert_around(Progression(1, 7), 1, -1) fails Invalid.allowance_negative
+  expect map.keys() == [Progression(0, 7)]
+}
+
 type Action = insert(Plain) | remove(Small) | cut(Small) | divide(Small, SmallStep)
 
 test "the map agrees with a table of every number's value" (actions: List<Action>) {

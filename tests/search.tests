@@ -14,6 +14,25 @@ test "the earliest start depends on the step, and on when keys end" {
   expect map.earliest_start(each(0, -1)) fails Invalid.step_not_positive
 }
 
+test "with an end, a start only needs room for the numbers up to it, even just one" {
+  map = map_of([Progression(0, 1, end: 76)])
+  expect map.earliest_start(7, 0, end: 77) == 77 and map.earliest_start(7, 0, end: 76) is none
+  expect map.earliest_start(7, -10, end: -1) == -10 and map.earliest_start(7, -10) == 77
+}
+
+test "the earliest start follows a divided series as it's shifted, cut and restored" {
+  var map = RepeatingMap<Int>()
+  key = Progression(0, 2, end: 100)
+  rota = map.insert(key, 0)
+  map.divide(key, 3)
+  map.shift(rota, 1)
+  expect map.earliest_start(1) == 102
+  map.cut(101)
+  expect map.earliest_start(1) == 100
+  map.restore(rota, 101, 0)
+  expect map.earliest_start(1) == 102
+}
+
 type NewStep = Int where 1 <= it <= 24
 
 test "the earliest start is the first that counting finds free" (

@@ -86,3 +86,29 @@ test "neither passing occurrences nor ended series use up memory" {
 
   expect try bytes.memory_size(map) < 2000
 }
+
+test "a copy of a map takes the same handles, and changes without the original" {
+  var original = RepeatingMap<Text>()
+  yoga = original.insert(Progression(0, 7), "yoga")
+  original.cut(14)
+  var copied = copy original
+  copied.shift(yoga, 1)
+  copied.set_all(yoga, "pilates")
+  expect (try copied.exceptions(yoga)).list() == [15]
+  expect copied.get(8) == "pilates" and copied.get(7) is none
+  expect (try original.exceptions(yoga)).list() == [14]
+  expect original.get(7) == "yoga" and original.get(8) is none
+}
+
+test "a series that's divided into single numbers lasts until the last is cut" {
+  var map = RepeatingMap<Text>()
+  term = Progression(0, 7, end: 14)
+  yoga = map.insert(term, "yoga")
+  expect map.divide(term, 5) == [0, 7, 14].map(Progression.single)
+  expect map.set_all(yoga, "pilates") == 3
+  map.cut(0)
+  map.cut(14)
+  expect map.pattern_of(yoga) == term and (try map.exceptions(yoga)).list() == [0, 14]
+  map.cut(7)
+  expect map.pattern_of(yoga) is none and map.restore(yoga, 7, "yoga") is none
+}

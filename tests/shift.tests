@@ -50,6 +50,20 @@ test "a key can take the very place of another, in either direction" {
   expect map.walk().map(slot => (slot.number - amount, slot.value)) == [(0, 0), (1, 1), (2, 2)]
 }
 
+// The index also lists a key by its numbers once it has no more than 16.
+test "a key that's cut short and shifted collides at its new numbers only" {
+  var map = RepeatingMap<Int>()
+  rota = map.insert(Progression(0, 3, end: 48), 0)
+  map.cut(48)
+  expect map.shift(rota, 1) == [Progression(1, 3, end: 46)]
+  expect map.owner(45) is none
+  expect map.insert(Progression(46, 5), 1) fails Collision { number: 46, owner }
+    and owner == Progression(1, 3, end: 46)
+  map.restore(rota, 49, 0)
+  expect map.insert(Progression(47, 2), 1) fails Collision { number: 49, owner: restored }
+    and restored == Progression.single(49)
+}
+
 test "a removed part's exceptions move there and back" {
   var map = RepeatingMap<Text>()
   rota = map.insert(Progression(0, 2), "rota")
