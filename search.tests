@@ -1,7 +1,7 @@
 // A search of a small map is nearly always a tally, so these try skipping by itself too.
 
 import random
-import ./tests/fixtures { map_of }
+import ./tests/fixtures { crowded_map_and_step }
 import ./tests/model { Plain, Small }
 
 fn expect_agreement(keys: [Progression], step: Positive, low: Int, end: Int?) {
@@ -31,13 +31,6 @@ test "they agree on keys of any size" (
 
 test "they agree in crowded maps, where the search divides its runs" (seed: u64) {
   var rng = random.new(seed)
-  unit = 1 + rng.below(12)
-  map = map_of(List.filled_by(60, _ => {
-    start = rng.below(300)
-    end = if rng.below(8) == 0 { none } else { some(start + rng.below(1500)) }
-    Progression(start, unit * (1 + rng.below(12)), end)
-  }))
-
-  step = (1 + rng.below(unit)) * (1 + rng.below(16))
+  (map, step) = crowded_map_and_step(edit rng)
   expect_agreement(map.keys(), step, 0, each(none, some(rng.below(2000))))
 }

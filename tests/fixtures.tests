@@ -1,5 +1,6 @@
 // The numbers and maps that several tests start from.
 
+import random { Rng }
 import repeating { Progression, RepeatingMap, Series }
 
 pub const top = Int.max_value()
@@ -23,6 +24,19 @@ pub fn big_map() -> RepeatingMap<Int> {
   var map = RepeatingMap<Int>()
   for i in 0..100_000 { map.insert(Progression(2 * i, 200_000), i) }
   map
+}
+
+// Returns a map, and a step to search it for. Generated keys leave a map sparse, since they seldom
+// fit together. The steps of these share a factor, so many do.
+pub fn crowded_map_and_step(edit rng: Rng) -> (RepeatingMap<Int>, Int) {
+  unit = 1 + rng.below(12)
+  map = map_of(List.filled_by(60, _ => {
+    start = rng.below(300)
+    end = if rng.below(8) == 0 { none } else { some(start + rng.below(1500)) }
+    Progression(start, unit * (1 + rng.below(12)), end)
+  }))
+
+  (map, (1 + rng.below(unit)) * (1 + rng.below(16)))
 }
 
 // Adds every 7 from 0, without 14 and 35.

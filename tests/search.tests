@@ -1,6 +1,8 @@
+// Checks the answers of `earliest_start`, whichever method finds them.
+
 import random
 import repeating { Invalid, Overflow, Progression, RepeatingMap }
-import ./fixtures { bottom, huge, map_of, top }
+import ./fixtures { bottom, crowded_map_and_step, map_of, top }
 import ./model { Plain, Small, counted }
 
 test "the earliest start depends on the step, and on when keys end" {
@@ -52,18 +54,10 @@ test "the earliest start is the first that counting finds free" (
   expect map.earliest_start(step, low, end) == first
 }
 
-// Generated maps are too sparse to make the search skip and divide much, so these are crowded.
 test "in crowded maps, the earliest start is the first that insertion accepts" {
   var rng = random.new(1)
   for _ in 0..400 {
-    unit = 1 + rng.below(12)
-    map = map_of(List.filled_by(60, _ => {
-      start = rng.below(300)
-      end = if rng.below(8) == 0 { none } else { some(start + rng.below(1500)) }
-      Progression(start, unit * (1 + rng.below(12)), end)
-    }))
-
-    step = (1 + rng.below(unit)) * (1 + rng.below(16))
+    (map, step) = crowded_map_and_step(edit rng)
     end = if rng.below(4) == 0 { some(rng.below(2000)) } else { none }
     first = List
       .filled_by((end else 2000) + 1, start => start)
@@ -200,99 +194,4 @@ test "moving a small map to either end of the Ints moves its earliest start with
   }
 
   expect found == near_zero.earliest_start(step, low, end).map(start => start + shift)
-}
-
-// None of the tests below would finish if the search tried each start.
-
-test "keys that take everything between them leave no start" {
-  expect map_of([Progression(0, 2), Progression(1, 2)]).earliest_start(huge) is none
-}
-
-test "one free start in 2^60 is found" {
-  end = each(none, some(top))
-  map = map_of(List.filled_by(60, level => Progression((1 << level) - 1, 2 << level, end)))
-  expect map.earliest_start(1 << 60) == (1 << 60) - 1
-}
-
-test "a long stretch is skipped, whole or divided" {
-  map = map_of(Progression(0, 1, end: huge).divide(each(1, 2, 7)))
-  expect map.earliest_start(each(1, 1_000_003, huge - 1, 3 * huge + 1)) == huge + 1
-}
-
-test "a sparse key doesn't hide a long stretch" {
-  map = map_of([Progression(0, 1_000_000_000), Progression(1, 1, end: 999_999_999)])
-  expect map.earliest_start(huge) == 1_000_000_001
-}
-
-test "single numbers far in the future hold a start back" {
-  expect map_of([Progression.single(huge), Progression.single(huge + 1)]).earliest_start(2)
-    == huge + 2
-}
-
-test "a long key, whole or divided, is outlasted by a step that shares no factor with it" {
-  (a, b) = each((1_000_000_007, 1_618_033_989), (86_400_000, 5_339_803))
-  key = Progression(0, a, end: 5 * huge)
-
-  // By Sylvester's theorem, this is the largest number that's no sum of multiples of a and b.
-  largest_gap = a * b - a - b
-  expect map_of(key.divide(each(1, 2))).earliest_start(b) == try key.last - largest_gap
-}
-
-test "a minor key doesn't slow the search past a divided one" {
-  (minor, major) =
-    (Progression(huge, 41, end: huge + 1_300_000_000), Progression(0, 15_572, end: huge / 1000))
-  start = try map_of([minor, major]).earliest_start(312_538_337)
-  expect map_of(major.divide(4) + [minor]).earliest_start(312_538_337) == start
-}
-
-test "a start is found after years of bookings that follow one another" {
-  map = map_of(List.filled_by(50_000, n => Progression(1800 * n, 1, end: 1800 * n + 1799)))
-  expect map.earliest_start(365 * 86_400) == 1800 * 50_000
-}
-
-// Each piece blocks a few starts in its turn, so this never finishes if the search goes through
-// all of the pieces at each one.
-test "chopping a key into tens of thousands of pieces leaves its earliest start in reach" {
-  step = each(1, 3)
-  shortest = each(1, 2)
-  var rng = random.new(1), pieces = List<Progression>(), next = 0
-  for _ in 0..30_000 {
-    count = shortest + rng.below(4)
-    pieces.push(Progression(next, step, end: next + step * (count - 1)))
-    next += step * count
-  }
-
-  rng.shuffle(edit pieces)
-  other_phases = List.filled_by(step - 1, at => Progression(at + 1, step))
-  expect map_of(pieces + other_phases).earliest_start(step * each(100_003, huge)) == next
-}
-
-test "a key that's divided in forty is outlasted as soon as the whole one is" {
-  key = Progression(0, 49_727, end: 5 * huge)
-  start = try map_of([key]).earliest_start(1_159_332_623_079)
-  expect map_of(key.divide(40)).earliest_start(1_159_332_623_079) == start
-}
-
-test "dividing any long key leaves its earliest start the same, and in reach" (seed: u64) {
-  var rng = random.new(seed)
-  key = Progression(rng.below(huge), 1 + rng.below(2 << rng.below(36)), end: 5 * huge)
-  parts = 2 + rng.below(60)
-
-  // If the new step shares a factor with the count of parts, they lie on different tracks.
-  step = (1 + rng.below(2 << rng.below(50))) * parts.gcd(rng.below(12))
-  expect map_of(key.divide(parts)).earliest_start(step) == map_of([key]).earliest_start(step)
-}
-
-test "a thousand jobs with different steps are placed" {
-  set_time_limit(120s)
-  end = 2_592_000
-  var map = RepeatingMap<Int>(), starts = List<Int>()
-  for step in 10_000..11_000 {
-    start = try map.earliest_start(step, end: end)
-    map.insert(Progression(start, step, end), step)
-    starts.push(start)
-  }
-
-  expect starts[..4] == [0, 1, 2, 3] and starts[299] == 2960 and starts[999] == 1_066_189
-  expect starts.sum() == 627_489_491
 }

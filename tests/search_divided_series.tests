@@ -1,4 +1,5 @@
-// None of these would finish if dividing a series could stall a search.
+// Searches past series that are divided in the map, which still knows their patterns. None of these
+// would finish if dividing a series could stall a search.
 
 import random
 import repeating { Progression }
