@@ -2,7 +2,7 @@
 
 part proofs/progression
 
-import ./modular
+import ./common/modular
 
 must only panic explicitly
 

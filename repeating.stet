@@ -5,14 +5,14 @@ pub module
 
 part proofs/repeating
 
-import ./clashes
-import ./footprint { Positive }
-import ./key_index { Index }
-import ./key_set
-import ./ledger { Ledger }
-import ./merge { Merge }
+import ./series/clashes
+import ./search/footprint { Positive }
+import ./lookup/key_index { Index }
+import ./lookup/key_set
+import ./series/ledger { Ledger }
+import ./common/merge { Merge }
 import ./progression { Integer, any_covers, are_all_apart, are_apart, is_within }
-import ./search
+import ./search/search
 
 must only panic explicitly
 
@@ -94,7 +94,7 @@ pub fn RepeatingMap.value_of(self, key: Progression) -> edit V? { (try @values.g
 pub fn RepeatingMap.owner(self, number: Int) -> Progression? {
   claim every key: Progression { (result == key) == (@has_key(key) and key.covers(number)) }
 
-  // The package's only recursions are in modular.stet, and are at most 128 levels deep.
+  // The package's only recursions are in common/modular.stet, and are at most 128 levels deep.
   claim never panics except ["deep recursion"]
 
   @index.first_collision(Progression.single(number))?.owner

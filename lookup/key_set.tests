@@ -1,4 +1,4 @@
-import ./tests/model { Plain }
+import ../tests/model { Plain }
 
 test "the index finds the collision that comparing with every key finds" (plains: List<Plain>) {
   var set = KeySet(), kept = List<Progression>(), work = Budget()

@@ -1,8 +1,8 @@
 // A search of a small map is nearly always a tally, so these try skipping by itself too.
 
 import random
-import ./tests/fixtures { crowded_map_and_step }
-import ./tests/model { Plain, Small }
+import ../tests/fixtures { crowded_map_and_step }
+import ../tests/model { Plain, Small }
 
 fn expect_agreement(keys: [Progression], step: Positive, low: Int, end: Int?) {
   expect by_skipping(keys, step, low, end, Int.max_value())

@@ -2,7 +2,7 @@
 // if the long keys have one step, and may take years if they don't.
 
 import ./footprint { Positive, reach }
-import ./progression { Integer, Progression, any_covers }
+import ../progression { Integer, Progression, any_covers }
 
 must only panic explicitly
 

@@ -1,5 +1,5 @@
-import ./tests/fixtures { bottom, top }
-import ./tests/model { Plain, Small, counted }
+import ../tests/fixtures { bottom, top }
+import ../tests/model { Plain, Small, counted }
 
 type NewStep = Int where 1 <= it <= 24
 

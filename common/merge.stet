@@ -1,6 +1,6 @@
 // Merges progressions into one ascending stream of numbers.
 
-import ./progression { Overflow, Progression, is_within }
+import ../progression { Overflow, Progression, is_within }
 
 must only panic explicitly
 

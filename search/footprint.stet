@@ -7,8 +7,8 @@
 part proofs/footprint
 
 import ./dial { Arc }
-import ./modular { is_multiple, residue, residue_repeats }
-import ./progression { Integer, Progression, is_within }
+import ../common/modular { is_multiple, residue, residue_repeats }
+import ../progression { Integer, Progression, is_within }
 
 must only panic explicitly
 

@@ -2,11 +2,11 @@
 
 part proofs/search
 
-import ./budget { Budget, OutOfBudget }
+import ../common/budget { Budget, OutOfBudget }
 import ./footprint { Footprint, Positive, reach }
 import ./layout { have_same_numbers }
-import ./modular { residue }
-import ./progression { Integer, Progression, is_term }
+import ../common/modular { residue }
+import ../progression { Integer, Progression, is_term }
 import ./tally { Tally }
 import ./window { Window }
 

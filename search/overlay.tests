@@ -1,4 +1,4 @@
-import ./tests/model { Plain, Small, SmallStep }
+import ../tests/model { Plain, Small, SmallStep }
 
 type Width = Int where 1 <= it <= 24
 

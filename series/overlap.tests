@@ -1,5 +1,5 @@
-import ./tests/fixtures { bottom, top }
-import ./tests/model { Plain }
+import ../tests/fixtures { bottom, top }
+import ../tests/model { Plain }
 
 test "two keys share the numbers that counting finds in both" (a: Plain, b: Plain) {
   numbers = b.numbers()

@@ -4,10 +4,10 @@
 // there are keys. So those are kept apart and *listed* by their numbers too, and a search for a few
 // numbers looks them up there.
 
-import ./budget { Budget, OutOfBudget }
+import ../common/budget { Budget, OutOfBudget }
 import ./key_set { Collision, KeySet, is_no_later, sooner }
-import ./progression { Progression, any_covers, are_all_apart, are_apart }
-import ./sweep
+import ../progression { Progression, any_covers, are_all_apart, are_apart }
+import ../shift/sweep
 
 must only panic explicitly
 

@@ -7,9 +7,9 @@
 part proofs/key_set
 
 import sorted { SortedMap }
-import ./budget { Budget }
-import ./modular { residue, residue_repeats }
-import ./progression { Progression, are_all_apart, are_apart }
+import ../common/budget { Budget }
+import ../common/modular { residue, residue_repeats }
+import ../progression { Progression, are_all_apart, are_apart }
 
 must only panic explicitly
 

@@ -2,8 +2,8 @@
 
 part proofs/overlap
 
-import ./modular
-import ./progression { Progression, is_term, is_within }
+import ../common/modular
+import ../progression { Progression, is_term, is_within }
 
 must only panic explicitly
 

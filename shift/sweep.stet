@@ -8,10 +8,10 @@
 part proofs/sweep
 
 import sorted { SortedMap }
-import ./budget { Budget, OutOfBudget }
-import ./footprint { Positive }
-import ./key_set { Collision, KeySet, is_no_later, sooner }
-import ./progression { Progression, any_covers, are_apart }
+import ../common/budget { Budget, OutOfBudget }
+import ../search/footprint { Positive }
+import ../lookup/key_set { Collision, KeySet, is_no_later, sooner }
+import ../progression { Progression, any_covers, are_apart }
 
 must only panic explicitly
 

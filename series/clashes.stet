@@ -3,7 +3,7 @@
 part proofs/clashes
 
 import ./overlap { count_shared, list_shared, shared_below }
-import ./progression { Overflow, Progression, any_covers, are_all_apart }
+import ../progression { Overflow, Progression, any_covers, are_all_apart }
 
 must only panic explicitly
 

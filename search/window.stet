@@ -7,10 +7,10 @@
 
 part proofs/window
 
-import ./budget { Budget, OutOfBudget }
+import ../common/budget { Budget, OutOfBudget }
 import ./footprint { Footprint, Positive }
 import ./overlay { Overlay }
-import ./progression { is_term }
+import ../progression { is_term }
 
 must only panic explicitly
 

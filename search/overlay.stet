@@ -1,6 +1,6 @@
 // The footprints on one track, laid over each other so that a search can treat them as one.
 
-import ./budget { Budget }
+import ../common/budget { Budget }
 import ./dial { Dial }
 import ./footprint { Footprint, Positive, Track }
 

@@ -1,6 +1,6 @@
 import random
-import ./tests/fixtures { map_of }
-import ./tests/model { Plain }
+import ../tests/fixtures { map_of }
+import ../tests/model { Plain }
 
 fn expect_as_every_pair(arriving: [Progression], staying: [Progression]) {
   collisions = arriving.flat_map(key => {

@@ -1,7 +1,7 @@
 // A dial on which some arcs are blocked, and how soon a hand that moves round it can get clear.
 
-import ./budget { Budget }
-import ./modular
+import ../common/budget { Budget }
+import ../common/modular
 
 must only panic explicitly
 

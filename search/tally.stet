@@ -5,8 +5,8 @@
 part proofs/tally
 
 import ./footprint { Positive, reach }
-import ./modular
-import ./progression { Integer, Progression, is_term, is_within }
+import ../common/modular
+import ../progression { Integer, Progression, is_term, is_within }
 
 must only panic explicitly
 

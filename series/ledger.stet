@@ -2,10 +2,10 @@
 
 part proofs/ledger
 
-import ./footprint { Positive }
+import ../search/footprint { Positive }
 import ./gaps { Gaps }
-import ./merge { Merge }
-import ./progression { Integer, Overflow, Progression, any_covers, are_apart, is_within, moved }
+import ../common/merge { Merge }
+import ../progression { Integer, Overflow, Progression, any_covers, are_apart, is_within, moved }
 
 must only panic explicitly
 
