@@ -94,7 +94,7 @@ pub spec fn is_faithful(map: RepeatingMap<Int>, seen: [Seen]) -> Bool {
   }
 }
 
-// Every key is listed by exactly one series.
+// Every key belongs to exactly one series.
 pub proof fn a_key_has_one_series(map: RepeatingMap<Int>, key: Progression, series: Series) {
   claim if map.has_key(key) { map.series_of(key.start) is not none }
   claim (map.keys_of(series) is some(keys) and keys.has(key))

@@ -41,7 +41,7 @@ pub type RepeatingMap<V: Owned> {
   // Each key is in its own series' ledger, and in no other.
   claim every key: Progression {
     every series: Series {
-      is_listed(@ledgers, series, key) == (@values.get(key)?.series == series)
+      is_in_ledger(@ledgers, series, key) == (@values.get(key)?.series == series)
     }
   }
   claim every series: Series {
@@ -380,7 +380,7 @@ fn record_replacement(
   pieces: [Progression],
   freed: [Progression],
 ) {
-  proved require is_listed(ledgers, series, key), key.is_split_into(pieces, freed)
+  proved require is_in_ledger(ledgers, series, key), key.is_split_into(pieces, freed)
   claim every other: Series {
     other == series or identical(ledgers.get(other), (old ledgers).get(other))
   }
@@ -390,8 +390,8 @@ fn record_replacement(
   }
 
   claim every other: Progression {
-    is_listed(ledgers, series, other)
-      == (pieces.has(other) or (other != key and is_listed(old ledgers, series, other)))
+    is_in_ledger(ledgers, series, other)
+      == (pieces.has(other) or (other != key and is_in_ledger(old ledgers, series, other)))
   }
 
   edit changed = ledgers.get(series) else panic("a key's series has a ledger")
@@ -572,11 +572,11 @@ pub fn RepeatingMap.shift(edit self, series: Series, amount: Int) -> ignorable L
   prove every n: i128 { not (old self).is_in_the_way(series, amount, n) }
   move_entries(edit @values, keys, shifted)
   @ledgers[series].shift(amount)
-  prove every key: Progression { is_listed(@ledgers, series, key) == shifted.has(key) }
+  prove every key: Progression { is_in_ledger(@ledgers, series, key) == shifted.has(key) }
   prove every key: Progression { (@values.get(key)?.series == series) == shifted.has(key) }
   prove every key: Progression {
     every other: Series {
-      other == series or is_listed(@ledgers, other, key) == (@values.get(key)?.series == other)
+      other == series or is_in_ledger(@ledgers, other, key) == (@values.get(key)?.series == other)
     }
   }
 
@@ -843,7 +843,7 @@ pub spec fn RepeatingMap.series_of_key(self, key: Progression) -> Series? {
   @values.get(key)?.series
 }
 
-spec fn is_listed(ledgers: Map<Series, Ledger>, series: Series, key: Progression) -> Bool {
+spec fn is_in_ledger(ledgers: Map<Series, Ledger>, series: Series, key: Progression) -> Bool {
   ledgers.get(series) is some(found) and found.has_key(key)
 }
 

@@ -27,7 +27,7 @@ pub spec fn euclid_rounds(larger: Int, smaller: Int) -> Int {
 // Returns the fewest moves after which the hand is on one of the marks from 0 to `arc`, or none if
 // it never is. With an arc of 0, that solves a linear congruence.
 //
-// Each lap round the dial shifts the hand by `size % step` against its own steps, so finding the
+// Each lap round the dial offsets the hand by `size % step` against its own steps, so finding the
 // lap on which it lands is the same problem on a dial with `step` marks. The sizes shrink as they
 // do in Euclid's algorithm, so the recursion is shallow.
 pub fn first_landing(position: Int, step: Int, size: Int, arc: Int) -> Int? {

@@ -200,17 +200,17 @@ fn next_phase(key: Progression, step: Int, low: Int) -> Int {
   claim every n: i128 { not (key.covers(n) and low <= residue(n, step) < result) }
 
   position = remainder(remainder(key.start, step) - low, step)
-  gap = if progression.moves_of(key) is some(moves) and moves < step {
+  distance = if progression.moves_of(key) is some(moves) and moves < step {
     modular.lowest_mark(position, key.step % step, step, Int(moves))
   } else {
     position % step.gcd(key.step)
   }
 
   prove every n: i128 {
-    if key.covers(n) and low <= residue(n, step) { gap <= residue(n, step) - low }
+    if key.covers(n) and low <= residue(n, step) { distance <= residue(n, step) - low }
   } by {
     phase_is_mark(key, n, step, low)
   }
 
-  low + min(gap, step - low)
+  low + min(distance, step - low)
 }

@@ -34,11 +34,11 @@ proof fn keys_stand_for_series<V: Owned>(
   claim every key in keys { key.can_move(amount) }
   claim every target: Progression {
     shifted.has(target) == any key: Progression {
-      is_listed(map.ledgers, series, key) and key.moves_to(target, amount)
+      is_in_ledger(map.ledgers, series, key) and key.moves_to(target, amount)
     }
   }
 
-  prove every key: Progression { is_listed(map.ledgers, series, key) == keys.has(key) }
+  prove every key: Progression { is_in_ledger(map.ledgers, series, key) == keys.has(key) }
 
   prove every j in 0..keys.size {
     every i in 0..j { keys[i].start < keys[j].start }

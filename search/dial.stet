@@ -16,16 +16,16 @@ pub spec fn Arc.has(self, mark: Int) -> Bool {
 
 fn Arc.wraps(self) -> Bool { @last < @first }
 
-// It keeps the arcs that aren't blocked, in order. They're frozen since a search copies the dial at
-// each offset that it tries.
-pub type Dial { pub readonly size: Int, gaps: Frozen<List<Arc>> }
-  claim every gap in @gaps.value { gap.first <= gap.last < @size }
-  claim every j in 0..@gaps.size {
-    every i in 0..j { @gaps.value[i].last < @gaps.value[j].first }
+// Its *openings* are the arcs that aren't blocked, in order. They're frozen since a search copies
+// the dial at each offset that it tries.
+pub type Dial { pub readonly size: Int, openings: Frozen<List<Arc>> }
+  claim every opening in @openings.value { opening.first <= opening.last < @size }
+  claim every j in 0..@openings.size {
+    every i in 0..j { @openings.value[i].last < @openings.value[j].first }
   }
 
 pub spec fn Dial.is_clear(self, mark: Int) -> Bool {
-  any gap in @gaps.value { gap.has(mark) }
+  any opening in @openings.value { opening.has(mark) }
 }
 
 // The blocked arcs may overlap, and be in any order.
@@ -38,31 +38,32 @@ pub fn Dial.new(size: Int, blocked: [Arc]) -> Dial {
 
   in_order = blocked.sorted_by(arc => arc.first)
   wrapped = blocked.map(arc => if arc.wraps() { arc.last + 1 } else { 0 }).max() else 0
-  var gaps = List<Arc>(), next = wrapped
+  var openings = List<Arc>(), next = wrapped
   for at, arc in in_order {
     // The marks before `next` are settled, and no arc so far blocks a later one.
-    invariant wrapped <= next and every gap in gaps { gap.first <= gap.last < min(next, size) }
+    invariant wrapped <= next
+      and every opening in openings { opening.first <= opening.last < min(next, size) }
     invariant every mark in 0..next {
-      (any gap in gaps { gap.has(mark) }) != any each in in_order { each.has(mark) }
+      (any opening in openings { opening.has(mark) }) != any each in in_order { each.has(mark) }
     }
 
     invariant every each in in_order[..at] {
       if each.wraps() { size <= next } else { each.last < next }
     }
 
-    if next < arc.first { gaps.push(Arc { first: next, last: arc.first - 1 }) }
+    if next < arc.first { openings.push(Arc { first: next, last: arc.first - 1 }) }
     next = max(next, if arc.wraps() { size } else { arc.last + 1 })
   }
 
-  if next < size { gaps.push(Arc { first: next, last: size - 1 }) }
-  Dial { size, gaps: Frozen.of(gaps) }
+  if next < size { openings.push(Arc { first: next, last: size - 1 }) }
+  Dial { size, openings: Frozen.of(openings) }
 }
 
 pub fn Dial.blocks(self, mark: Int) -> Bool {
   claim result != @is_clear(mark)
 
-  gap = @gaps.get(@gaps_before(mark)) else return true
-  mark < gap.first
+  opening = @openings.get(@openings_before(mark)) else return true
+  mark < opening.first
 }
 
 // Whether a hand isn't clear before that many moves. None means that it never is.
@@ -83,9 +84,9 @@ pub fn Dial.moves_to_clear(self, position: Int, step: Int, edit work: Budget) ->
   claim @is_blocked_until(position, step, result)
 
   // Leaving one blocked stretch after another usually gets there soon, but can take billions of
-  // turns. So that's only tried until it has cost as much as solving for every gap does.
+  // rounds. So that's only tried until it has cost as much as solving for every opening does.
   var taken = 0, mark = position
-  for _ in 0..@gaps.size {
+  for _ in 0..@openings.size {
     invariant taken >= 0 and mark == (position + step * taken) % @size
     invariant @is_blocked_until(position, step, taken)
 
@@ -103,18 +104,18 @@ pub fn Dial.moves_to_clear(self, position: Int, step: Int, edit work: Budget) ->
     if not @blocks(mark) { return taken }
   }
 
-  work.spend(@gaps.size)
-  @moves_to_any_gap(position, step)
+  work.spend(@openings.size)
+  @moves_to_any_opening(position, step)
 }
 
-fn Dial.moves_to_any_gap(self, position: Int, step: Int) -> Int? {
+fn Dial.moves_to_any_opening(self, position: Int, step: Int) -> Int? {
   proved require 0 <= position < @size, 0 <= step < @size
   claim if result is some(moves) { @clears(position, step, moves) }
   claim @is_blocked_until(position, step, result)
 
   var fewest: Int? = none
-  for gap in @gaps.value {
-    if @moves_to(gap, position, step) is some(moves) { fewest = min(moves, fewest else moves) }
+  for opening in @openings.value {
+    if @moves_to(opening, position, step) is some(moves) { fewest = min(moves, fewest else moves) }
   }
 
   fewest
@@ -127,17 +128,17 @@ fn Dial.moves_to_leave(self, position: Int, step: Int) -> Int? {
   claim if result is some(moves) { moves >= 0 }
   claim @is_blocked_until(position, step, result)
 
-  at = @gaps_before(position)
-  ahead = try (@gaps.get(at) else @gaps.first())
-  behind = try (@gaps.get(at - 1) else @gaps.last())
+  at = @openings_before(position)
+  ahead = try (@openings.get(at) else @openings.first())
+  behind = try (@openings.get(at - 1) else @openings.last())
   @moves_to(Arc { first: ahead.first, last: behind.last }, position, step)
 }
 
-fn Dial.gaps_before(self, mark: Int) -> Int {
-  claim 0 <= result <= @gaps.size
-  claim every at, gap in @gaps.value { (at < result) == (gap.last < mark) }
+fn Dial.openings_before(self, mark: Int) -> Int {
+  claim 0 <= result <= @openings.size
+  claim every at, opening in @openings.value { (at < result) == (opening.last < mark) }
 
-  @gaps.partition_point(gap => gap.last < mark)
+  @openings.partition_point(opening => opening.last < mark)
 }
 
 fn Dial.moves_to(self, arc: Arc, position: Int, step: Int) -> Int? {
@@ -149,8 +150,8 @@ fn Dial.moves_to(self, arc: Arc, position: Int, step: Int) -> Int? {
     }
   }
 
-  // Turning the dial makes the arc start at 0.
-  turned = (position - arc.first).floor_mod(@size)
+  // Rotating the dial makes the arc start at 0.
+  rotated = (position - arc.first).floor_mod(@size)
   last = (arc.last - arc.first).floor_mod(@size)
-  modular.first_landing(turned, step, @size, last)
+  modular.first_landing(rotated, step, @size, last)
 }

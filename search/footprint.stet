@@ -52,24 +52,24 @@ pub fn Footprint.of(key: Progression, base: i128, end: Int?, size: Positive) -> 
     numbers_left = (last - next) / key.step + 1
   }
 
-  shift = if numbers_left == 1 { 0 } else { key.step % size }
-  spacing = size.gcd(shift)
+  dial_step = if numbers_left == 1 { 0 } else { key.step % size }
+  spacing = size.gcd(dial_step)
   cycle = size / spacing
-  proof modular.inverse_exists(shift, size)
-  inverse = modular.first_landing(cycle - 1, shift / spacing % cycle, cycle, 0)
+  proof modular.inverse_exists(dial_step, size)
+  inverse = modular.first_landing(cycle - 1, dial_step / spacing % cycle, cycle, 0)
   count = Int(min(numbers_left, cycle))
   found = Footprint {
     first: Int((next - base) % size),
     spacing,
-    period: if count == cycle { spacing } else { near_return(size, shift, spacing, count) },
+    period: if count == cycle { spacing } else { near_return(size, dial_step, spacing, count) },
     cycle,
     count,
     steps_per_spacing: inverse else panic("dividing by their gcd leaves two numbers coprime"),
   }
 
-  proof inverse_undoes(found, size, shift)
+  proof inverse_undoes(found, size, dial_step)
   prove every offset in 0..size { key.meets(base + offset, size, end) == found.covers(offset) } by {
-    is_exact(found, key, base, end, size, next, numbers_left, shift, offset)
+    is_exact(found, key, base, end, size, next, numbers_left, dial_step, offset)
   }
 
   found
@@ -78,12 +78,12 @@ pub fn Footprint.of(key: Progression, base: i128, end: Int?, size: Positive) -> 
 // Returns a short distance at which the key lands again after only a few of its steps, forward or
 // back. Euclid's remainders are the candidates: each is shorter than the last, but takes more
 // steps.
-fn near_return(size: Positive, shift: Int, spacing: Positive, count: Int) -> Positive {
-  require 0 <= shift < size
+fn near_return(size: Positive, dial_step: Int, spacing: Positive, count: Int) -> Positive {
+  require 0 <= dial_step < size
   claim never panics
 
   var best = size, least_work = i128.max_value()
-  var longer: Int = size, distance = shift, fewer_steps = 0, steps = 1
+  var longer: Int = size, distance = dial_step, fewer_steps = 0, steps = 1
   while distance > 0 and steps < count {
     invariant 0 <= distance < longer and fewer_steps >= 0 and steps >= 0
     invariant longer * steps + distance * fewer_steps == size

@@ -65,9 +65,9 @@ pub fn Overlay.strides_to_clear(self, offset: Int, stride: Positive, edit work: 
 
   if stride % @track.spacing != 0 { return 1 }
   prove every strides: Int {
-    if @track.has(offset) and strides >= 0 { @track.turns_evenly(offset, stride, strides) }
+    if @track.has(offset) and strides >= 0 { @track.advances_evenly(offset, stride, strides) }
   } by {
-    footprint.strides_turn_evenly(@track, offset, stride, strides)
+    footprint.strides_advance_evenly(@track, offset, stride, strides)
   }
 
   @dial.moves_to_clear(@track.mark(offset), @track.mark(stride), edit work)

@@ -185,7 +185,7 @@ fn Tally.record(self, tail: Tail, edit lasts: [i128], first_phase: Int) {
   }
 
   // The phase is carried along, since dividing for each number would take most of the time.
-  shift = tail.step % @step
+  phase_step = tail.step % @step
   var phase = Int((tail.first - @low).floor_mod(@step))
   for at in 0..tail.count {
     invariant 0 <= phase < @step
@@ -204,6 +204,10 @@ fn Tally.record(self, tail: Tail, edit lasts: [i128], first_phase: Int) {
         max(last, if tail.is_endless { forever_taken } else { tail.first + i128(tail.step) * at })
     }
 
-    phase = if phase < @step - shift { phase + shift } else { phase - (@step - shift) }
+    phase = if phase < @step - phase_step {
+      phase + phase_step
+    } else {
+      phase - (@step - phase_step)
+    }
   }
 }

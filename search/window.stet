@@ -266,8 +266,8 @@ fn Window.skip(self, run: Run, blockers: [Overlay], edit work: Budget) -> Int? {
 
 // Returns how many parts to divide a run into, so that one of its blockers can be skipped.
 //
-// Dividing too soon would be ruinous: a billion parts would each have to find a gap that the whole
-// run could reach in one skip. So a run is never divided into more parts than it has had tries.
+// Dividing too soon would be ruinous: a billion parts would each have to find an offset that the
+// whole run could skip to. So a run is never divided into more parts than it has had tries.
 fn Window.parts_for(self, run: Run, blockers: [Overlay]) -> Positive? {
   claim if result is some(parts) { run.stride * parts < @size }
 

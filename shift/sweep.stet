@@ -219,16 +219,16 @@ fn sweep_remainders(
   earliest
 }
 
-// A key's turn in a sweep. It shares no number before `from` with the other side.
-data Turn { from: i128, key: Progression, is_arriving: Bool }
+// A key coming up in a sweep. It shares no number before `from` with the other side.
+data Event { from: i128, key: Progression, is_arriving: Bool }
 
-fn turns_of(arriving: [Progression], staying: [Progression]) -> List<Turn> {
-  claim are_turns(result, arriving, staying)
+fn events_of(arriving: [Progression], staying: [Progression]) -> List<Event> {
+  claim are_events(result, arriving, staying)
 
   meetings = hull_meetings(arriving, staying)
-  turns = arriving.map(key => Turn { from: key.start, key, is_arriving: true })
-    + meetings.map(met => Turn { from: met.number, key: met.owner, is_arriving: false })
-  turns.sorted_by(turn => turn.from)
+  events = arriving.map(key => Event { from: key.start, key, is_arriving: true })
+    + meetings.map(met => Event { from: met.number, key: met.owner, is_arriving: false })
+  events.sorted_by(event => event.from)
 }
 
 // Returns the sooner of `known` and the first collision.
@@ -243,9 +243,9 @@ fn sweep(
     improves(result, known, arriving, staying) and is_first(result, arriving, staying)
   }
 
-  turns = turns_of(arriving, staying)
+  events = events_of(arriving, staying)
   var earliest = known, arrived = Ongoing(), stayed = Ongoing()
-  for at, turn in turns {
+  for at, event in events {
     invariant improves(earliest, known, arriving, staying)
     invariant every key: Progression {
       if arrived.holds(key) { arriving.has(key) }
@@ -255,43 +255,46 @@ fn sweep(
       if stayed.holds(key) { staying.has(key) }
     }
 
-    // A key that has had its turn is ongoing, unless it has ended before all that are to come.
+    // A key that has come up is ongoing, unless it has ended before all that are to come.
     invariant every i in 0..at {
-      (if turns[i].is_arriving { arrived.holds(turns[i].key) } else { stayed.holds(turns[i].key) })
-        or turns[i].key.ends_before(turns[at - 1].from)
+      (if events[i].is_arriving {
+        arrived.holds(events[i].key)
+      } else {
+        stayed.holds(events[i].key)
+      }) or events[i].key.ends_before(events[at - 1].from)
     }
 
     // No two of those keys have an earlier collision.
     invariant every i in 0..at {
       every j in 0..at {
-        if turns[i].is_arriving and not turns[j].is_arriving {
-          is_no_later(earliest, turns[i].key, turns[j].key)
+        if events[i].is_arriving and not events[j].is_arriving {
+          is_no_later(earliest, events[i].key, events[j].key)
         }
       }
     }
 
-    if earliest is some(found) and found.number <= turn.from { break }
+    if earliest is some(found) and found.number <= event.from { break }
     work.spend()
     work.check()
-    arrived.drop_ended(turn.from)
-    stayed.drop_ended(turn.from)
+    arrived.drop_ended(event.from)
+    stayed.drop_ended(event.from)
 
     // Only its numbers up to the earliest collision matter, and fewer are quicker to search for.
     wanted = if earliest is some(found) {
-      progression.up_to(turn.key, found.number)
+      progression.up_to(event.key, found.number)
     } else {
-      turn.key
+      event.key
     }
 
-    if turn.is_arriving {
+    if event.is_arriving {
       earliest = sooner(earliest, stayed.keys.first_collision(wanted, edit work))
-      arrived.add(turn.key)
+      arrived.add(event.key)
     } else {
       if arrived.keys.first_collision(wanted, edit work) is some(met) {
-        earliest = sooner(earliest, Collision { number: met.number, owner: turn.key })
+        earliest = sooner(earliest, Collision { number: met.number, owner: event.key })
       }
 
-      stayed.add(turn.key)
+      stayed.add(event.key)
     }
   }
 

@@ -15,8 +15,8 @@ test "a long key, whole or divided, is outlasted by a step that shares no factor
   key = Progression(0, a, end: 5 * huge)
 
   // By Sylvester's theorem, this is the largest number that's no sum of multiples of a and b.
-  largest_gap = a * b - a - b
-  expect map_of(key.divide(each(1, 2))).earliest_start(b) == try key.last - largest_gap
+  largest_non_sum = a * b - a - b
+  expect map_of(key.divide(each(1, 2))).earliest_start(b) == try key.last - largest_non_sum
 }
 
 test "a minor key doesn't slow the search past a divided one" {

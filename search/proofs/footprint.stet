@@ -12,38 +12,44 @@ pub proof fn next_is_first(key: Progression, base: Int, next: Int) {
   claim is_first_term(key, base, next)
 }
 
-// Whether it describes a hand that moves by `shift` on a dial with `size` marks.
-spec fn Footprint.follows(self, size: Int, shift: Int) -> Bool {
+// Whether it describes a hand that moves by `dial_step` on a dial with `size` marks.
+spec fn Footprint.follows(self, size: Int, dial_step: Int) -> Bool {
   size == @spacing * @cycle
-    and shift % @spacing == 0
-    and (shift / @spacing * @steps_per_spacing - 1) % @cycle == 0
+    and dial_step % @spacing == 0
+    and (dial_step / @spacing * @steps_per_spacing - 1) % @cycle == 0
 }
 
-proof fn inverse_undoes(found: Footprint, size: Int, shift: Int) {
+proof fn inverse_undoes(found: Footprint, size: Int, dial_step: Int) {
   spec cycle = found.cycle
 
   require size % found.spacing == 0,
     cycle == size / found.spacing,
-    shift >= 0,
-    shift % found.spacing == 0
-  require modular.lands(cycle - 1, shift / found.spacing % cycle, cycle, 0, found.steps_per_spacing)
+    dial_step >= 0,
+    dial_step % found.spacing == 0
+  require modular.lands(
+    cycle - 1,
+    dial_step / found.spacing % cycle,
+    cycle,
+    0,
+    found.steps_per_spacing,
+  )
 
-  claim found.follows(size, shift)
+  claim found.follows(size, dial_step)
 }
 
 // If some steps take the hand a distance round the dial, then `steps_to_land` is no more than that.
 proof fn landing_is_counted(
   found: Footprint,
   size: Int,
-  shift: Int,
+  dial_step: Int,
   distance: Int,
   steps: Int,
   laps: Int,
 ) {
-  require found.follows(size, shift), steps >= 0, shift * steps == distance + size * laps
+  require found.follows(size, dial_step), steps >= 0, dial_step * steps == distance + size * laps
   claim distance % found.spacing == 0 and found.steps_to_land(distance) <= steps
 
-  spec unit = shift / found.spacing
+  spec unit = dial_step / found.spacing
   spec inverse = found.steps_per_spacing
   spec spare = (unit * inverse - 1) / found.cycle
   spec marks = unit * steps - found.cycle * laps
@@ -52,9 +58,9 @@ proof fn landing_is_counted(
 }
 
 // And `steps_to_land` steps do take it that distance.
-proof fn counted_is_landing(found: Footprint, size: Int, shift: Int, distance: Int) {
-  require size >= 1, found.follows(size, shift), distance % found.spacing == 0
-  claim (shift * found.steps_to_land(distance) - distance) % size == 0
+proof fn counted_is_landing(found: Footprint, size: Int, dial_step: Int, distance: Int) {
+  require size >= 1, found.follows(size, dial_step), distance % found.spacing == 0
+  claim (dial_step * found.steps_to_land(distance) - distance) % size == 0
 }
 
 // The values that `Footprint.of` works out give the footprint exactly the offsets that meet the
@@ -67,10 +73,10 @@ proof fn is_exact(
   size: Int,
   next: Int,
   numbers_left: Int,
-  shift: Int,
+  dial_step: Int,
   offset: Int,
 ) {
-  require 0 <= offset < size, is_first_term(key, base, next), found.follows(size, shift)
+  require 0 <= offset < size, is_first_term(key, base, next), found.follows(size, dial_step)
   require numbers_left >= 1, found.count == min(numbers_left, found.cycle)
   require if reach(key, end) is some(last) {
     last >= next and numbers_left == (last - next) / key.step + 1
@@ -78,7 +84,7 @@ proof fn is_exact(
     numbers_left == size
   }
 
-  require shift == if numbers_left == 1 { 0 } else { key.step % size }
+  require dial_step == if numbers_left == 1 { 0 } else { key.step % size }
   require found.first == (next - base) % size
   claim key.meets(base + offset, size, end) == found.covers(offset)
 
@@ -91,15 +97,15 @@ proof fn is_exact(
     progression.terms_are_apart(key.start, key.step, next, n.value)
     spec steps = (n.value - next) / key.step
     spec laps = (n.value - base - offset) / size - first_laps - step_laps * steps
-    landing_is_counted(found, size, shift, distance, steps, laps)
+    landing_is_counted(found, size, dial_step, distance, steps, laps)
   }
 
   if found.covers(offset) {
     spec steps = found.steps_to_land(distance)
     spec number = next + key.step * steps
-    counted_is_landing(found, size, shift, distance)
-    prove key.step * steps == shift * steps + size * step_laps * steps
-    spec laps = (shift * steps - distance) / size + first_laps + step_laps * steps
+    counted_is_landing(found, size, dial_step, distance)
+    prove key.step * steps == dial_step * steps + size * step_laps * steps
+    spec laps = (dial_step * steps - distance) / size + first_laps + step_laps * steps
     is_multiple(number - base - offset, size, laps)
     progression.term_after(key.start, key.step, next, steps)
     prove is_within(number, reach(key, end))
@@ -133,15 +139,15 @@ proof fn arc_is_exact(found: Footprint, arc: Arc, offset: Int) {
 }
 
 // Whether some strides from an offset stay on the track, and each moves on by the stride's mark.
-pub spec fn Track.turns_evenly(self, offset: Int, stride: Int, strides: Int) -> Bool {
+pub spec fn Track.advances_evenly(self, offset: Int, stride: Int, strides: Int) -> Bool {
   @has(offset + stride * strides)
     and @mark_at(offset + stride * strides)
       == (@mark_at(offset) + @mark_at(stride) * strides) % @cycle
 }
 
-pub proof fn strides_turn_evenly(track: Track, offset: Int, stride: Int, strides: Int) {
+pub proof fn strides_advance_evenly(track: Track, offset: Int, stride: Int, strides: Int) {
   require track.has(offset), offset >= 0, stride >= 0, stride % track.spacing == 0, strides >= 0
-  claim track.turns_evenly(offset, stride, strides)
+  claim track.advances_evenly(offset, stride, strides)
 
   same_remainder(offset + stride * strides, offset, track.spacing)
 }

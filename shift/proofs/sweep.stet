@@ -15,26 +15,26 @@ spec fn improves(
     }
 }
 
-// Whether the turns are in order, and any two keys that meet have turns, none of which is later.
-spec fn are_turns(turns: [Turn], arriving: [Progression], staying: [Progression]) -> Bool {
-  every j in 0..turns.size {
-    every i in 0..j { turns[i].from <= turns[j].from }
+// Whether the events are in order, and any two keys that meet have events, none of which is later.
+spec fn are_events(events: [Event], arriving: [Progression], staying: [Progression]) -> Bool {
+  every j in 0..events.size {
+    every i in 0..j { events[i].from <= events[j].from }
   }
-    and every turn in turns {
-      turn.key.start <= turn.from
-        and if turn.is_arriving {
-          arriving.has(turn.key) and turn.from == turn.key.start
+    and every event in events {
+      event.key.start <= event.from
+        and if event.is_arriving {
+          arriving.has(event.key) and event.from == event.key.start
         } else {
-          staying.has(turn.key) and every n: i128 {
-            not (n < turn.from and turn.key.covers(n) and any_covers(arriving, n))
+          staying.has(event.key) and every n: i128 {
+            not (n < event.from and event.key.covers(n) and any_covers(arriving, n))
           }
         }
     }
     and every key in arriving {
-      any turn in turns { turn.is_arriving and turn.key == key }
+      any event in events { event.is_arriving and event.key == key }
     }
     and every other in staying {
-      (any turn in turns { not turn.is_arriving and turn.key == other })
+      (any event in events { not event.is_arriving and event.key == other })
         or every key in arriving { are_apart(key, other) }
     }
 }
