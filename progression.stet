@@ -18,6 +18,8 @@ pub type Progression { pub readonly start: Int, pub readonly step: Int, pub read
 
 Progression is Equal
 
+pub type Positive = Int where it >= 1
+
 pub type Invalid =
   | step_not_positive
   | ends_before_start
@@ -58,6 +60,8 @@ pub spec fn is_term(start: Int, step: Int, number: Int) -> Bool {
 }
 
 pub spec fn is_within(number: Int, end: Int?) -> Bool { end is none or number <= (end else 0) }
+
+internal spec fn Progression.has_one_number(self) -> Bool { @last == @start }
 
 pub spec fn are_apart(a: Progression, b: Progression) -> Bool {
   every n: i128 { not (a.covers(n) and b.covers(n)) }
@@ -145,6 +149,26 @@ pub fn Progression.has(self, number: Int) -> Bool {
 }
 
 pub fn Progression.ends_before(self, number: i128) -> Bool { @last is some(last) and last < number }
+
+// Returns the earlier of its last number and `end`, or none if there's neither.
+internal fn Progression.cutoff(self, end: Int?) -> Int? {
+  last = @last else return end
+  min(last, end else last)
+}
+
+fn Progression.is_single(self) -> Bool {
+  claim result == @has_one_number()
+
+  @last == @start
+}
+
+// The distance between its numbers. Any step suits a single number, so there it's 0, which is a
+// multiple of every step.
+internal fn Progression.step_or_zero(self) -> Int {
+  if @is_single() { 0 } else { @step }
+}
+
+fn Progression.goes_by(self, step: Int) -> Bool { @step_or_zero() == step or @step_or_zero() == 0 }
 
 // Returns the first of its numbers that's at least `low`, or none if it has ended by then.
 pub fn Progression.first_from(self, low: Int) -> i128? {
@@ -310,7 +334,7 @@ pub spec fn Progression.is_cut_around(self, pieces: [Progression], numbers: [Int
 
 // Whether a piece goes by the same step, and stops only at an end or at one of those numbers.
 pub spec fn Progression.is_run(self, piece: Progression, numbers: [Int]) -> Bool {
-  (piece.step == @step or piece.last == piece.start)
+  (piece.step == @step or piece.has_one_number())
     and (piece.start == @start or is_among(piece.start - @step, numbers))
     and (piece.last == @last or (piece.last is some(last) and is_among(last + @step, numbers)))
 }
@@ -355,7 +379,7 @@ pub fn up_to(key: Progression, limit: i128) -> Progression {
 
 // Whether all of its numbers leave the same remainder.
 pub spec fn Progression.keeps_remainder(self, divisor: Int) -> Bool {
-  divisor >= 1 and (@last == @start or @step % divisor == 0)
+  divisor >= 1 and (@has_one_number() or @step % divisor == 0)
 }
 
 // Returns a *hull* of the keys, if there are any: a progression that has all of their numbers, and
@@ -387,7 +411,7 @@ fn hull_of_two(a: Progression, b: Progression) -> Progression {
 
   // Starts that are further apart than any step are still a multiple of 1 apart.
   distance = max(a.start, b.start).checked_sub(start) else 1
-  step = max(distance.gcd(a.stride().gcd(b.stride())), 1)
+  step = max(distance.gcd(a.step_or_zero().gcd(b.step_or_zero())), 1)
   prove a.keeps_remainder(step) and b.keeps_remainder(step)
   prove is_term(start, step, a.start) and is_term(start, step, b.start)
   prove every n: i128 {
@@ -403,11 +427,6 @@ fn hull_of_two(a: Progression, b: Progression) -> Progression {
   )
 }
 
-// Its step, or 0 for a single number, which any step suits.
-fn Progression.stride(self) -> Int {
-  if @last == @start { 0 } else { @step }
-}
-
 // Returns one progression for the numbers of both, if each goes by `step` and `later` carries on
 // where `earlier` stops.
 pub fn joined(earlier: Progression, later: Progression, step: Int) -> Progression? {
@@ -421,8 +440,6 @@ pub fn joined(earlier: Progression, later: Progression, step: Int) -> Progressio
   if not (earlier.goes_by(step) and later.goes_by(step)) { return none }
   spanning(earlier.start, step, later.last)
 }
-
-fn Progression.goes_by(self, step: Int) -> Bool { @step == step or @last == @start }
 
 // Deals its numbers out in turn to interleaved parts, whose step is `parts` times its own. If it
 // has fewer numbers than that, each gets a part to itself. It fails if a part's start or step
@@ -499,6 +516,6 @@ fn Progression.part(self, part: Int, parts: Int) -> Progression fails Overflow {
 Progression is Shown {
   fn text(self) -> Text {
     last = @last else return "every {@step} from {@start}"
-    if last == @start { "only {@start}" } else { "every {@step} from {@start} to {last}" }
+    if @is_single() { "only {@start}" } else { "every {@step} from {@start} to {last}" }
   }
 }

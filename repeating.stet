@@ -5,14 +5,13 @@ pub module
 
 part proofs/repeating
 
-import ./series/clashes
-import ./search/footprint { Positive }
+import ./common/merge { Merge }
 import ./lookup/key_index { Index }
 import ./lookup/key_set
-import ./series/ledger { Ledger }
-import ./common/merge { Merge }
-import ./progression { Integer, any_covers, are_all_apart, are_apart, is_within }
+import ./progression { Integer, Positive, any_covers, are_all_apart, are_apart, is_within }
 import ./search/search
+import ./series/clashes
+import ./series/ledger { Ledger }
 
 must only panic explicitly
 

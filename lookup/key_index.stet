@@ -5,9 +5,9 @@
 // numbers looks them up there.
 
 import ../common/budget { Budget, OutOfBudget }
-import ./key_set { Collision, KeySet, is_no_later, sooner }
 import ../progression { Progression, any_covers, are_all_apart, are_apart }
 import ../shift/sweep
+import ./key_set { Collision, KeySet, is_no_later, sooner }
 
 must only panic explicitly
 

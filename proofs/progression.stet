@@ -35,7 +35,7 @@ pub proof fn different_keys_differ(a: Progression, b: Progression) {
 
   spec witness = if a.start != b.start {
     min(a.start, b.start)
-  } else if a.last == a.start or b.last == b.start {
+  } else if a.has_one_number() or b.has_one_number() {
     a.start + max(a.step, b.step)
   } else if a.step != b.step {
     a.start + min(a.step, b.step)
@@ -79,10 +79,10 @@ pub proof fn part_of_single(whole: Progression, piece: Progression) {
     if piece.covers(n) { whole.covers(n) }
   }
 
-  claim if whole.last == whole.start { piece.last == piece.start }
+  claim if whole.has_one_number() { piece.has_one_number() }
 
   prove piece.covers(piece.start)
-  prove piece.last == piece.start or piece.covers(piece.last else (piece.start + piece.step))
+  prove piece.has_one_number() or piece.covers(piece.last else (piece.start + piece.step))
 }
 
 // Keys that are apart don't meet past 128 bits either.
@@ -120,7 +120,7 @@ pub proof fn remainder_is_kept(key: Progression, divisor: Int, n: Int) {
   claim is_term(key.start, divisor, n)
     and modular.residue(n, divisor) == modular.residue(key.start, divisor)
 
-  if key.last != key.start {
+  if not key.has_one_number() {
     spec times = key.step / divisor * ((n - key.start) / key.step)
     modular.is_multiple(n - key.start, divisor, times)
     modular.residue_repeats(key.start, divisor, times)

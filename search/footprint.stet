@@ -6,13 +6,11 @@
 
 part proofs/footprint
 
-import ./dial { Arc }
 import ../common/modular { is_multiple, residue, residue_repeats }
-import ../progression { Integer, Progression, is_within }
+import ../progression { Integer, Positive, Progression, is_within }
+import ./dial { Arc }
 
 must only panic explicitly
-
-pub type Positive = Int where it >= 1
 
 // The key's numbers land `spacing` apart, on `cycle` offsets in all before they repeat. They start
 // at `first` and block `count` of those, which is all of them if the key lasts long enough.
@@ -47,7 +45,7 @@ pub fn Footprint.of(key: Progression, base: i128, end: Int?, size: Positive) -> 
   next = max(key.start, base + (key.start - base).floor_mod(key.step))
   proof next_is_first(key, base, next)
   var numbers_left = i128(size)
-  if reach(key, end) is some(last) {
+  if key.cutoff(end) is some(last) {
     if last < next { return none }
     numbers_left = (last - next) / key.step + 1
   }
@@ -99,12 +97,6 @@ fn near_return(size: Positive, dial_step: Int, spacing: Positive, count: Int) ->
   }
 
   best
-}
-
-// The number past which a key no longer matters to a new one with this end.
-pub fn reach(key: Progression, end: Int?) -> Int? {
-  last = key.last else return end
-  min(last, end else last)
 }
 
 // The offsets that a key would land on if it never ended, numbered as the marks of a smaller dial

@@ -1,8 +1,7 @@
 // The same numbers can be split into keys in many ways, or *layouts*. A search that skips is quick
 // if the long keys have one step, and may take years if they don't.
 
-import ./footprint { Positive, reach }
-import ../progression { Integer, Progression, any_covers }
+import ../progression { Integer, Positive, Progression, any_covers }
 
 must only panic explicitly
 
@@ -30,7 +29,7 @@ pub fn aligned(keys: [Progression], end: Int?, most_parts: Int) -> List<Progress
 // About how many numbers a key has up to `end`. One that goes on forever is easy to skip whatever
 // its step, so it counts as 0.
 fn length_of(key: Progression, end: Int?) -> i128 {
-  (i128(reach(key, end) else key.start) - key.start) / key.step
+  (i128(key.cutoff(end) else key.start) - key.start) / key.step
 }
 
 // Returns the least common multiple of the first few keys' steps, and how many keys that is. It

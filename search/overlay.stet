@@ -1,8 +1,9 @@
 // The footprints on one track, laid over each other so that a search can treat them as one.
 
 import ../common/budget { Budget }
+import ../progression { Positive }
 import ./dial { Dial }
-import ./footprint { Footprint, Positive, Track }
+import ./footprint { Footprint, Track }
 
 must only panic explicitly
 

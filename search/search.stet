@@ -3,10 +3,10 @@
 part proofs/search
 
 import ../common/budget { Budget, OutOfBudget }
-import ./footprint { Footprint, Positive, reach }
-import ./layout { have_same_numbers }
 import ../common/modular { residue }
-import ../progression { Integer, Progression, is_term }
+import ../progression { Integer, Positive, Progression, is_term }
+import ./footprint { Footprint }
+import ./layout { have_same_numbers }
 import ./tally { Tally }
 import ./window { Window }
 
@@ -123,7 +123,7 @@ fn by_skipping(keys: [Progression], step: Positive, low: Int, end: Int?, units: 
   proof blocked_window_spreads(keys, low, step, end)
 
   // Once every key that ends has ended, waiting any longer frees nothing.
-  last_end = try keys.filter_map(key => reach(key, end)).max()
+  last_end = try keys.filter_map(key => key.cutoff(end)).max()
   if last_end < low { return none }
   var blocked = i128(low), open = i128(last_end) + 1
   proof blocked_window_spreads(keys, open, step, end)

@@ -4,9 +4,9 @@
 
 part proofs/tally
 
-import ./footprint { Positive, reach }
 import ../common/modular
-import ../progression { Integer, Progression, is_term, is_within }
+import ../progression { Integer, Positive, Progression, is_term, is_within }
+import ./footprint
 
 must only panic explicitly
 
@@ -44,7 +44,7 @@ fn Tail.of(key: Progression, step: Positive, low: Int, end: Int?) -> Tail? {
   }
 
   first = max(key.start, low + (i128(key.start) - low).floor_mod(key.step))
-  last = reach(key, end)
+  last = key.cutoff(end)
   proof footprint.next_is_first(key, low, first)
   if last is some(limit) and limit < first { return none }
 

@@ -8,9 +8,9 @@
 part proofs/window
 
 import ../common/budget { Budget, OutOfBudget }
-import ./footprint { Footprint, Positive }
+import ../progression { Positive, is_term }
+import ./footprint { Footprint }
 import ./overlay { Overlay }
-import ../progression { is_term }
 
 must only panic explicitly
 

@@ -2,8 +2,8 @@
 
 part proofs/clashes
 
-import ./overlap { count_shared, list_shared, shared_below }
 import ../progression { Overflow, Progression, any_covers, are_all_apart }
+import ./overlap { count_shared, list_shared, shared_below }
 
 must only panic explicitly
 

@@ -1,8 +1,7 @@
 // The numbers that a series has given up, kept as progressions that share no number.
 
-import ../search/footprint { Positive }
 import ../common/merge { Merge }
-import ../progression { Progression, is_within }
+import ../progression { Positive, Progression, is_within }
 
 must only panic explicitly
 

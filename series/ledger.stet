@@ -2,10 +2,11 @@
 
 part proofs/ledger
 
-import ../search/footprint { Positive }
-import ./gaps { Gaps }
 import ../common/merge { Merge }
-import ../progression { Integer, Overflow, Progression, any_covers, are_apart, is_within, moved }
+import ../progression {
+  Integer, Overflow, Positive, Progression, any_covers, are_apart, is_within, moved,
+}
+import ./gaps { Gaps }
 
 must only panic explicitly
 
@@ -21,7 +22,7 @@ pub type Ledger { pub readonly pattern: Progression, held: Map<Progression, Orig
   claim every a, _ in @held {
     every b, _ in @held { a == b or are_apart(a, b) }
   }
-  claim every key, origin in @held { origin is :booked or key.last == key.start }
+  claim every key, origin in @held { origin is :booked or key.has_one_number() }
   claim every key, origin in @held {
     every place: i128 {
       if key.covers(place + offset_of(@pattern)) {
@@ -112,7 +113,7 @@ pub fn Ledger.replace(edit self, key: Progression, pieces: [Progression], freed:
     @has_key(other) == (pieces.has(other) or (other != key and (old self).has_key(other)))
   }
 
-  prove every piece in pieces { key.last != key.start or piece.last == piece.start } by {
+  prove every piece in pieces { not key.has_one_number() or piece.has_one_number() } by {
     progression.part_of_single(key, piece)
   }
 

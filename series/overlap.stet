@@ -28,7 +28,7 @@ fn Overlap.of(a: Progression, b: Progression) -> Overlap? {
 
   first = try a.first_shared(b)
   period = i128(a.step / a.step.gcd(b.step)) * b.step
-  end = if a.last is some(last) and not b.ends_before(last) { a.last } else { b.last }
+  end = a.cutoff(b.last)
   prove every n: i128 {
     if n >= first {
       (is_term(a.start, a.step, n) and is_term(b.start, b.step, n)) == is_term(first, period, n)

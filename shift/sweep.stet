@@ -9,9 +9,8 @@ part proofs/sweep
 
 import sorted { SortedMap }
 import ../common/budget { Budget, OutOfBudget }
-import ../search/footprint { Positive }
 import ../lookup/key_set { Collision, KeySet, is_no_later, sooner }
-import ../progression { Progression, any_covers, are_apart }
+import ../progression { Positive, Progression, any_covers, are_apart }
 
 must only panic explicitly
 
@@ -167,7 +166,7 @@ fn common_divisor(key: Progression, step: Int) -> Positive {
   require step >= 1
   claim step % result == 0 and key.keeps_remainder(result)
 
-  if key.last == key.start { step } else { step.gcd(key.step) }
+  step.gcd(key.step_or_zero())
 }
 
 // As `sweep_classes`, for keys whose numbers each leave one remainder by the divisor.

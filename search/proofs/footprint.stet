@@ -78,7 +78,7 @@ proof fn is_exact(
 ) {
   require 0 <= offset < size, is_first_term(key, base, next), found.follows(size, dial_step)
   require numbers_left >= 1, found.count == min(numbers_left, found.cycle)
-  require if reach(key, end) is some(last) {
+  require if key.cutoff(end) is some(last) {
     last >= next and numbers_left == (last - next) / key.step + 1
   } else {
     numbers_left == size
@@ -108,7 +108,7 @@ proof fn is_exact(
     spec laps = (dial_step * steps - distance) / size + first_laps + step_laps * steps
     is_multiple(number - base - offset, size, laps)
     progression.term_after(key.start, key.step, next, steps)
-    prove is_within(number, reach(key, end))
+    prove is_within(number, key.cutoff(end))
   }
 }
 

@@ -16,7 +16,7 @@ proof fn later_start_meets(key: Progression, start: Int, later: Int, step: Int) 
 // Whether every key that ends has ended before `base`.
 spec fn is_settled(keys: [Progression], base: Int, end: Int?) -> Bool {
   every key in keys {
-    if reach(key, end) is some(last) { last < base }
+    if key.cutoff(end) is some(last) { last < base }
   }
 }
 

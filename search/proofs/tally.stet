@@ -81,7 +81,7 @@ proof fn tail_is_exact(
 ) {
   require start >= low, footprint.is_first_term(key, low, first)
   require cycle >= 1, key.step * cycle % step == 0, tail.step == key.step
-  require if reach(key, end) is some(limit) {
+  require if key.cutoff(end) is some(limit) {
     limit >= first
       and not tail.is_endless
       and tail.count == min((limit - first) / key.step + 1, cycle)
@@ -93,7 +93,7 @@ proof fn tail_is_exact(
   claim key.meets(start, step, end) == tail.blocks(start, step)
 
   spec laps = key.step * cycle / step
-  spec passed = if reach(key, end) is some(limit) {
+  spec passed = if key.cutoff(end) is some(limit) {
     max((limit - first) / key.step + 1 - cycle, 0)
   } else {
     0
@@ -123,7 +123,7 @@ proof fn tail_is_exact(
     prove number == tail.number(at) + laps * cycles * step and number >= start
     progression.term_after(key.start, key.step, first, passed + at + cycle * cycles)
     modular.residue_repeats(tail.number(at) - start, step, laps * cycles)
-    prove is_within(number, reach(key, end))
+    prove is_within(number, key.cutoff(end))
     prove key.meets_at(Integer { value: number }.value, start, step, end)
   }
 }
