@@ -177,11 +177,54 @@ pub fn Progression.first_from(self, low: Int) -> i128? {
     if @covers(n) and n >= low { result is some(first) and first <= n }
   }
 
-  if low <= @start { return @start }
-  behind = i128(low) - 1 - @start
-  first = i128(low) - 1 - behind % @step + @step
-
+  first = @first_term_from(low)
   if @ends_before(first) { none } else { first }
+}
+
+// Returns what `first_from` would if the progression didn't end.
+fn Progression.first_term_from(self, low: i128) -> i128 {
+  require low <= i128(Int.max_value()) + 1
+  claim @is_first_term(result, low) and result < max(low, @start) + @step
+
+  if low <= @start { return @start }
+  behind = u64(low - 1 - @start)
+  low - 1 - behind % u64(@step) + @step
+}
+
+internal spec fn Progression.is_first_term(self, term: Int, low: Int) -> Bool {
+  is_term(@start, @step, term) and term >= low and every n: Integer {
+    if @covers(n.value) and n.value >= low { n.value >= term }
+  }
+}
+
+// A key's numbers between two bounds. The count is none if they go on forever.
+pub data Portion { first: i128, count: i128? }
+
+// Returns its numbers from `low` to `end`, or none if it has none there.
+internal fn Progression.portion(self, low: i128, end: Int?) -> Portion? {
+  require low <= i128(Int.max_value()) + 1
+  claim if result is some(found) {
+    @is_portion(found, low, end) and found.first < max(low, @start) + @step
+  } else {
+    every n: Integer {
+      not (@covers(n.value) and n.value >= low and is_within(n.value, end))
+    }
+  }
+
+  first = @first_term_from(low)
+  last = @cutoff(end) else return Portion { first, count: none }
+  if last < first { none } else { Portion { first, count: (last - first) / @step + 1 } }
+}
+
+internal spec fn Progression.is_portion(self, found: Portion, low: Int, end: Int?) -> Bool {
+  @is_first_term(found.first, low)
+    and if @cutoff(end) is some(last) {
+      last >= found.first
+        and found.count is some(count)
+        and count == (last - found.first) / @step + 1
+    } else {
+      found.count is none
+    }
 }
 
 // Returns the first number that both cover, or none if they never meet. Two large steps may first

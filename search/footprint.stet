@@ -6,7 +6,7 @@
 
 part proofs/footprint
 
-import ../common/modular { is_multiple, residue, residue_repeats }
+import ../common/modular { is_multiple, residue, residue_repeats, same_remainder }
 import ../progression { Integer, Positive, Progression, is_within }
 import ./dial { Arc }
 
@@ -42,14 +42,8 @@ pub fn Footprint.of(key: Progression, base: i128, end: Int?, size: Positive) -> 
     key.meets(base + offset, size, end) == (result is some(found) and found.covers(offset))
   }
 
-  next = max(key.start, base + (key.start - base).floor_mod(key.step))
-  proof next_is_first(key, base, next)
-  var numbers_left = i128(size)
-  if key.cutoff(end) is some(last) {
-    if last < next { return none }
-    numbers_left = (last - next) / key.step + 1
-  }
-
+  numbers = try key.portion(base, end)
+  numbers_left = numbers.count else size
   dial_step = if numbers_left == 1 { 0 } else { key.step % size }
   spacing = size.gcd(dial_step)
   cycle = size / spacing
@@ -57,7 +51,7 @@ pub fn Footprint.of(key: Progression, base: i128, end: Int?, size: Positive) -> 
   inverse = modular.first_landing(cycle - 1, dial_step / spacing % cycle, cycle, 0)
   count = Int(min(numbers_left, cycle))
   found = Footprint {
-    first: Int((next - base) % size),
+    first: Int((numbers.first - base) % size),
     spacing,
     period: if count == cycle { spacing } else { near_return(size, dial_step, spacing, count) },
     cycle,
@@ -67,7 +61,7 @@ pub fn Footprint.of(key: Progression, base: i128, end: Int?, size: Positive) -> 
 
   proof inverse_undoes(found, size, dial_step)
   prove every offset in 0..size { key.meets(base + offset, size, end) == found.covers(offset) } by {
-    is_exact(found, key, base, end, size, next, numbers_left, dial_step, offset)
+    is_exact(found, key, base, end, size, numbers, dial_step, offset)
   }
 
   found

@@ -6,7 +6,6 @@ part proofs/tally
 
 import ../common/modular
 import ../progression { Integer, Positive, Progression, is_term, is_within }
-import ./footprint
 
 must only panic explicitly
 
@@ -43,25 +42,21 @@ fn Tail.of(key: Progression, step: Positive, low: Int, end: Int?) -> Tail? {
     }
   }
 
-  first = max(key.start, low + (i128(key.start) - low).floor_mod(key.step))
-  last = key.cutoff(end)
-  proof footprint.next_is_first(key, low, first)
-  if last is some(limit) and limit < first { return none }
+  numbers = try key.portion(low, end)
 
   // After this many numbers, the key is back in the same phase.
   cycle = step / step.gcd(key.step)
   proof cycle_returns(key.step, step)
-  tail = if last is some(limit) {
-    count = (limit - first) / key.step + 1
+  tail = if numbers.count is some(count) {
     passed = max(count - cycle, 0)
     Tail {
-      first: first + key.step * passed,
+      first: numbers.first + key.step * passed,
       step: key.step,
       count: Int(min(count, cycle)),
       is_endless: false,
     }
   } else {
-    Tail { first, step: key.step, count: cycle, is_endless: true }
+    Tail { first: numbers.first, step: key.step, count: cycle, is_endless: true }
   }
 
   prove every start: Integer {
@@ -69,7 +64,7 @@ fn Tail.of(key: Progression, step: Positive, low: Int, end: Int?) -> Tail? {
       key.meets(start.value, step, end) == tail.blocks(start.value, step)
     }
   } by {
-    tail_is_exact(tail, key, step, low, end, first, cycle, start.value)
+    tail_is_exact(tail, key, step, low, end, numbers, cycle, start.value)
   }
 
   tail

@@ -10,6 +10,12 @@ pub proof fn is_multiple(n: Int, divisor: Int, times: Int) {
   claim n % divisor == 0 and n / divisor == times
 }
 
+pub proof fn same_remainder(a: Int, b: Int, divisor: Int) {
+  require a >= 0, b >= 0, divisor >= 1
+  claim ((a - b) % divisor == 0) == (a % divisor == b % divisor)
+  claim if a % divisor == b % divisor { (a - b) / divisor == a / divisor - b / divisor }
+}
+
 // Reducing the position and the step doesn't change where the hand is.
 pub proof fn reduced_hand(position: Int, step: Int, size: Int, moves: Int) {
   require 0 <= position, 0 <= step, 0 < size, 0 <= moves

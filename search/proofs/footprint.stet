@@ -1,17 +1,5 @@
 part of footprint
 
-// Whether `next` is the key's first number from `base` on, or would be if the key didn't end.
-pub spec fn is_first_term(key: Progression, base: Int, next: Int) -> Bool {
-  progression.is_term(key.start, key.step, next) and next >= base and every n: Integer {
-    if key.covers(n.value) and n.value >= base { n.value >= next }
-  }
-}
-
-pub proof fn next_is_first(key: Progression, base: Int, next: Int) {
-  require next == max(key.start, base + residue(key.start - base, key.step))
-  claim is_first_term(key, base, next)
-}
-
 // Whether it describes a hand that moves by `dial_step` on a dial with `size` marks.
 spec fn Footprint.follows(self, size: Int, dial_step: Int) -> Bool {
   size == @spacing * @cycle
@@ -71,21 +59,18 @@ proof fn is_exact(
   base: Int,
   end: Int?,
   size: Int,
-  next: Int,
-  numbers_left: Int,
+  numbers: progression.Portion,
   dial_step: Int,
   offset: Int,
 ) {
-  require 0 <= offset < size, is_first_term(key, base, next), found.follows(size, dial_step)
-  require numbers_left >= 1, found.count == min(numbers_left, found.cycle)
-  require if key.cutoff(end) is some(last) {
-    last >= next and numbers_left == (last - next) / key.step + 1
-  } else {
-    numbers_left == size
-  }
+  spec next = numbers.first
+  spec numbers_left = numbers.count else size
 
+  require 0 <= offset < size, key.is_portion(numbers, base, end), found.follows(size, dial_step)
+  require numbers_left >= 1, found.count == min(numbers_left, found.cycle)
   require dial_step == if numbers_left == 1 { 0 } else { key.step % size }
   require found.first == (next - base) % size
+
   claim key.meets(base + offset, size, end) == found.covers(offset)
 
   spec distance = offset - found.first
@@ -110,12 +95,6 @@ proof fn is_exact(
     progression.term_after(key.start, key.step, next, steps)
     prove is_within(number, key.cutoff(end))
   }
-}
-
-pub proof fn same_remainder(a: Int, b: Int, divisor: Int) {
-  require a >= 0, b >= 0, divisor >= 1
-  claim ((a - b) % divisor == 0) == (a % divisor == b % divisor)
-  claim if a % divisor == b % divisor { (a - b) / divisor == a / divisor - b / divisor }
 }
 
 proof fn residue_of_difference(a: Int, b: Int, divisor: Int) {

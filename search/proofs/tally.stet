@@ -55,7 +55,7 @@ proof fn number_has_phase(tally: Tally, tail: Tail, at: Int) {
         == (tally.phase(start.value) == tally.phase(number))
     }
   } by {
-    footprint.same_remainder(number - tally.low, start.value - tally.low, tally.step)
+    modular.same_remainder(number - tally.low, start.value - tally.low, tally.step)
   }
 }
 
@@ -75,30 +75,21 @@ proof fn tail_is_exact(
   step: Positive,
   low: Int,
   end: Int?,
-  first: Int,
+  numbers: progression.Portion,
   cycle: Int,
   start: Int,
 ) {
-  require start >= low, footprint.is_first_term(key, low, first)
+  spec first = numbers.first
+  spec passed = max((numbers.count else 0) - cycle, 0)
+
+  require start >= low, key.is_portion(numbers, low, end)
   require cycle >= 1, key.step * cycle % step == 0, tail.step == key.step
-  require if key.cutoff(end) is some(limit) {
-    limit >= first
-      and not tail.is_endless
-      and tail.count == min((limit - first) / key.step + 1, cycle)
-      and tail.first == first + key.step * max((limit - first) / key.step + 1 - cycle, 0)
-  } else {
-    tail.is_endless and tail.count == cycle and tail.first == first
-  }
+  require tail.is_endless == (numbers.count is none), tail.first == first + key.step * passed
+  require tail.count == min(numbers.count else cycle, cycle)
 
   claim key.meets(start, step, end) == tail.blocks(start, step)
 
   spec laps = key.step * cycle / step
-  spec passed = if key.cutoff(end) is some(limit) {
-    max((limit - first) / key.step + 1 - cycle, 0)
-  } else {
-    0
-  }
-
   prove key.step * cycle == step * laps and laps >= 1
   prove every n: Integer {
     if key.meets_at(n.value, start, step, end) { tail.blocks(start, step) }
