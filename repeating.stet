@@ -6,8 +6,8 @@ pub module
 part proofs/repeating
 
 import ./common/merge { Merge }
+import ./lookup/collisions
 import ./lookup/key_index { Index }
-import ./lookup/key_set
 import ./progression { Integer, Positive, any_covers, are_all_apart, are_apart, is_within }
 import ./search/search
 import ./series/clashes
@@ -18,7 +18,7 @@ must only panic explicitly
 pub type Progression = progression.Progression
 pub type Invalid = progression.Invalid
 pub type Overflow = progression.Overflow
-pub type Collision = key_set.Collision
+pub type Collision = collisions.Collision
 pub type Clash = clashes.Clash
 pub type Exceptions = ledger.Exceptions
 

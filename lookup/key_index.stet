@@ -5,9 +5,10 @@
 // numbers looks them up there.
 
 import ../common/budget { Budget, OutOfBudget }
-import ../progression { Progression, any_covers, are_all_apart, are_apart }
+import ../progression { Progression, are_all_apart, are_apart }
 import ../shift/sweep
-import ./key_set { Collision, KeySet, is_no_later, sooner }
+import ./collisions { Collision, is_real_and_first, sooner }
+import ./key_set { KeySet }
 
 must only panic explicitly
 
@@ -100,23 +101,11 @@ pub fn Index.exchange(edit self, leaving: [Progression], arriving: [Progression]
       }
   }
 
-  claim if fails found {
-    @holds(found.owner)
-      and not leaving.has(found.owner)
-      and found.owner.covers(found.number)
-      and any_covers(arriving, found.number)
-  }
-
-  claim every other: Progression {
-    every n: i128 {
-      if (old self).holds(other)
-          and not leaving.has(other)
-          and other.covers(n)
-          and any_covers(arriving, n) {
-        fails found and found.number <= n
-      }
-    }
-  }
+  claim is_real_and_first(
+    if fails found { some(found) } else { none },
+    arriving,
+    owner => (old self).holds(owner) and not leaving.has(owner),
+  )
 
   // These go first, so that no search has to pass over them.
   for at, key in leaving {
@@ -160,13 +149,13 @@ pub fn Index.first_collision(self, key: Progression) -> Collision? {
 // it has cost about that much, it takes ever longer turns with comparing them all at once.
 fn Index.first_collision_of_any(self, keys: [Progression]) -> Collision? {
   proved require are_all_apart(keys)
-  claim @is_real(result, keys) and @is_first(result, keys)
+  claim is_real_and_first(result, keys, owner => @holds(owner))
 
   // An easy search makes a few visits, and those shouldn't set off a sweep.
   var units = @unlisted.size() + @listed.size() + 8 * keys.size
   var earliest: Collision? = none, work = Budget(units)
   for at, key in keys {
-    invariant @is_real(earliest, keys) and @is_first(earliest, keys[..at])
+    invariant is_real_and_first(earliest, keys[..at], owner => @holds(owner))
 
     if work.is_spent() {
       units = units.saturating_mul(4)
@@ -182,7 +171,7 @@ fn Index.first_collision_of_any(self, keys: [Progression]) -> Collision? {
 // Only keys that meet their hull can be in the way, and often there are none.
 fn Index.compare_at_once(self, keys: [Progression], units: Int) -> Collision? fails OutOfBudget {
   proved require are_all_apart(keys)
-  claim if succeeds { @is_real(result, keys) and @is_first(result, keys) }
+  claim if succeeds { is_real_and_first(result, keys, owner => @holds(owner)) }
 
   others = @all_meeting(try progression.hull_of(keys))
   var sweeping = Budget(units), searching = Budget(units)
@@ -191,40 +180,14 @@ fn Index.compare_at_once(self, keys: [Progression], units: Int) -> Collision? fa
   }
 }
 
-// Whether a collision, if there is one, is at a number that one of the keys shares with its owner.
-spec fn Index.is_real(self, collision: Collision?, keys: [Progression]) -> Bool {
-  found = collision else return true
-  @holds(found.owner) and found.owner.covers(found.number) and any_covers(keys, found.number)
-}
-
-spec fn Index.is_first(self, collision: Collision?, keys: [Progression]) -> Bool {
-  every key in keys {
-    every other: Progression {
-      if @holds(other) { is_no_later(collision, key, other) }
-    }
-  }
-}
-
 fn Index.search(self, key: Progression, edit work: Budget) -> Collision? {
-  claim if result is some(found) {
-    @holds(found.owner) and found.owner.covers(found.number) and key.covers(found.number)
-  }
-
-  claim every other: Progression {
-    if @holds(other) { is_no_later(result, key, other) }
-  }
+  claim is_real_and_first(result, [key], owner => @holds(owner))
 
   sooner(@unlisted.first_collision(key, edit work), @search_listed(key, edit work))
 }
 
 fn Index.search_listed(self, key: Progression, edit work: Budget) -> Collision? {
-  claim if result is some(found) {
-    @listed.holds(found.owner) and found.owner.covers(found.number) and key.covers(found.number)
-  }
-
-  claim every other: Progression {
-    if @listed.holds(other) { is_no_later(result, key, other) }
-  }
+  claim is_real_and_first(result, [key], owner => @listed.holds(owner))
 
   numbers = numbers_if_few(key) else return @listed.first_collision(key, edit work)
   number = try numbers.filter(n => @owners.has(n)).min()

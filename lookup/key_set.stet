@@ -10,6 +10,7 @@ import sorted { SortedMap }
 import ../common/budget { Budget }
 import ../common/modular { residue, residue_repeats }
 import ../progression { Progression, are_all_apart, are_apart }
+import ./collisions { Collision, is_no_later, is_real, is_real_and_first, sooner }
 
 must only panic explicitly
 
@@ -23,14 +24,6 @@ pub type KeySet { slots: SortedMap<Slot, Progression> }
   claim every a in @slots.entries() {
     every b in @slots.entries() { a.value == b.value or are_apart(a.value, b.value) }
   }
-
-// `number` is the first that a new key would share with any other, and `owner` is the key that has
-// it. It's an i128 since two endless keys may first meet past the largest Int.
-pub data Collision { number: i128, owner: Progression }
-
-Collision is Shown {
-  fn text(self) -> Text { "{@number} already belongs to the key \"{@owner}\"" }
-}
 
 pub spec fn KeySet.holds(self, key: Progression) -> Bool {
   any entry in @slots.entries() { entry.value == key }
@@ -72,21 +65,11 @@ pub fn KeySet.count_with_step(self, step: Int) -> Int {
 // Returns the first number that `key` shares with any key of the set. It counts its work, but
 // finishes whatever that comes to.
 pub fn KeySet.first_collision(self, key: Progression, edit work: Budget) -> Collision? {
-  claim if result is some(found) {
-    @holds(found.owner) and found.owner.covers(found.number) and key.covers(found.number)
-  }
-
-  claim every other: Progression {
-    if @holds(other) { is_no_later(result, key, other) }
-  }
+  claim is_real_and_first(result, [key], owner => @holds(owner))
 
   var earliest: Collision? = none, cursor: Slot = (1, 0, key.start)
   loop {
-    // What has been found is a real collision, and no key behind the cursor has an earlier one.
-    invariant if earliest is some(found) {
-      @holds(found.owner) and found.owner.covers(found.number) and key.covers(found.number)
-    }
-
+    invariant is_real(earliest, [key], owner => @holds(owner))
     invariant every entry in @slots.entries() {
       if entry.key < cursor { is_no_later(earliest, key, entry.value) }
     }
@@ -137,18 +120,6 @@ pub fn KeySet.all_meeting(self, key: Progression) -> List<Progression> {
       skipped_is_apart(key, other, entry.value)
     }
   }
-}
-
-// Whether there's a collision at or before each number that the two keys share.
-pub spec fn is_no_later(collision: Collision?, key: Progression, other: Progression) -> Bool {
-  every n: i128 {
-    if key.covers(n) and other.covers(n) { collision is some(found) and found.number <= n }
-  }
-}
-
-pub fn sooner(a: Collision?, b: Collision?) -> Collision? {
-  first = a else return b
-  if b is some(second) and second.number < first.number { b } else { a }
 }
 
 // Returns the first key whose slot is at or after the cursor.

@@ -9,7 +9,8 @@ part proofs/sweep
 
 import sorted { SortedMap }
 import ../common/budget { Budget, OutOfBudget }
-import ../lookup/key_set { Collision, KeySet, is_no_later, sooner }
+import ../lookup/collisions { Collision, is_first, is_no_later, is_real, is_real_and_first, sooner }
+import ../lookup/key_set { KeySet }
 import ../progression { Positive, Progression, any_covers, are_apart }
 
 must only panic explicitly
@@ -21,28 +22,6 @@ pub spec fn have_one_owner(keys: [Progression]) -> Bool {
   }
 }
 
-// Whether a collision, if there is one, is at a number that an arriving key shares with its owner.
-pub spec fn is_real(
-  collision: Collision?,
-  arriving: [Progression],
-  staying: [Progression],
-) -> Bool {
-  found = collision else return true
-  staying.has(found.owner)
-    and found.owner.covers(found.number)
-    and any_covers(arriving, found.number)
-}
-
-pub spec fn is_first(
-  collision: Collision?,
-  arriving: [Progression],
-  staying: [Progression],
-) -> Bool {
-  every key in arriving {
-    every other in staying { is_no_later(collision, key, other) }
-  }
-}
-
 pub fn first_collision(
   arriving: [Progression],
   staying: [Progression],
@@ -50,14 +29,14 @@ pub fn first_collision(
 ) -> Collision? fails OutOfBudget {
   proved require have_one_owner(arriving), have_one_owner(staying)
   claim if succeeds {
-    is_real(result, arriving, staying) and is_first(result, arriving, staying)
+    is_real_and_first(result, arriving, owner => staying.has(owner))
   }
 
   meetings = hull_meetings(arriving, staying)
   var earliest: Collision? = none
   by_step = arriving.group_by(key => Positive(key.step))
   for step, alike in by_step {
-    invariant is_real(earliest, arriving, staying)
+    invariant is_real(earliest, arriving, owner => staying.has(owner))
     invariant every key in arriving {
       _rest.has(key.step) or every other in staying { is_no_later(earliest, key, other) }
     }
@@ -86,7 +65,7 @@ pub fn search_in_reverse(
 ) -> Collision? fails OutOfBudget {
   proved require have_one_owner(arriving)
   claim if succeeds {
-    is_real(result, arriving, staying) and is_first(result, arriving, staying)
+    is_real_and_first(result, arriving, owner => staying.has(owner))
   }
 
   var arrived = KeySet(), earliest: Collision? = none
@@ -97,7 +76,7 @@ pub fn search_in_reverse(
   }
 
   for at, owner in staying {
-    invariant is_real(earliest, arriving, staying) and is_first(earliest, arriving, staying[..at])
+    invariant is_real_and_first(earliest, arriving, other => staying[..at].has(other))
 
     work.check()
     if arrived.first_collision(owner, edit work) is some(met) {
@@ -135,9 +114,7 @@ fn sweep_classes(
 ) -> Collision? fails OutOfBudget {
   proved require have_one_owner(arriving), have_one_owner(staying)
   proved require every key in arriving { key.step == step }
-  claim if succeeds {
-    improves(result, known, arriving, staying) and is_first(result, arriving, staying)
-  }
+  claim if succeeds { is_known_or_first(result, known, arriving, staying) }
 
   work.spend(staying.size)
   var earliest = known
@@ -180,9 +157,7 @@ fn sweep_remainders(
   proved require have_one_owner(arriving), have_one_owner(staying)
   proved require every key in arriving { key.keeps_remainder(divisor) }
   proved require every key in staying { key.keeps_remainder(divisor) }
-  claim if succeeds {
-    improves(result, known, arriving, staying) and is_first(result, arriving, staying)
-  }
+  claim if succeeds { is_known_or_first(result, known, arriving, staying) }
 
   work.spend(arriving.size)
   work.check()
@@ -238,9 +213,7 @@ fn sweep(
   edit work: Budget,
 ) -> Collision? fails OutOfBudget {
   proved require have_one_owner(arriving), have_one_owner(staying)
-  claim if succeeds {
-    improves(result, known, arriving, staying) and is_first(result, arriving, staying)
-  }
+  claim if succeeds { is_known_or_first(result, known, arriving, staying) }
 
   events = events_of(arriving, staying)
   var earliest = known, arrived = Ongoing(), stayed = Ongoing()

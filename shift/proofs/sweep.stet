@@ -7,12 +7,23 @@ spec fn improves(
   arriving: [Progression],
   staying: [Progression],
 ) -> Bool {
-  (collision == known or is_real(collision, arriving, staying))
+  (collision == known or is_real(collision, arriving, owner => staying.has(owner)))
     and if known is some(was) {
       collision is some(found) and found.number <= was.number
     } else {
       true
     }
+}
+
+// Whether it's the sooner of the known collision and the first between the two sides.
+spec fn is_known_or_first(
+  collision: Collision?,
+  known: Collision?,
+  arriving: [Progression],
+  staying: [Progression],
+) -> Bool {
+  improves(collision, known, arriving, staying)
+    and is_first(collision, arriving, owner => staying.has(owner))
 }
 
 // Whether the events are in order, and any two keys that meet have events, none of which is later.
