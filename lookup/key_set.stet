@@ -10,7 +10,7 @@ import sorted { SortedMap }
 import ../common/budget { Budget }
 import ../common/modular { residue, residue_repeats }
 import ../progression { Progression, are_all_apart, are_apart }
-import ./collisions { Collision, is_no_later, is_real, is_real_and_first, sooner }
+import ./collisions { Collision, is_real_and_first, sooner }
 
 must only panic explicitly
 
@@ -67,28 +67,18 @@ pub fn KeySet.count_with_step(self, step: Int) -> Int {
 pub fn KeySet.first_collision(self, key: Progression, edit work: Budget) -> Collision? {
   claim is_real_and_first(result, [key], owner => @holds(owner))
 
-  var earliest: Collision? = none, cursor: Slot = (1, 0, key.start)
-  loop {
-    invariant is_real(earliest, [key], owner => @holds(owner))
-    invariant every entry in @slots.entries() {
-      if entry.key < cursor { is_no_later(earliest, key, entry.value) }
-    }
+  var earliest: Collision? = none, cursor = first_slot(key)
+  while @next_candidate(key, edit cursor) is some(other) {
+    invariant is_real_and_first(earliest, [key], owner => @has_passed(owner, cursor))
+    decreases @count_from(cursor)
 
-    decreases @slots.entries().count(entry => entry.key >= cursor)
-
-    other = @first_from(cursor) else return earliest
     work.spend()
     if key.first_shared(other) is some(number) {
       earliest = sooner(earliest, Collision { number, owner: other })
     }
-
-    cursor = next_slot(key, other)
-    prove every entry in @slots.entries() {
-      if slot_of(other) < entry.key < cursor { are_apart(key, entry.value) }
-    } by {
-      skipped_is_apart(key, other, entry.value)
-    }
   }
+
+  earliest
 }
 
 // Returns the keys that share a number with `key`.
@@ -99,27 +89,55 @@ pub fn KeySet.all_meeting(self, key: Progression) -> List<Progression> {
 
   claim are_all_apart(result)
 
-  var met = List<Progression>(), cursor: Slot = (1, 0, key.start)
-  loop {
-    invariant every found in met {
-      @holds(found) and not are_apart(key, found) and slot_of(found) < cursor
+  var met = List<Progression>(), cursor = first_slot(key)
+  while @next_candidate(key, edit cursor) is some(other) {
+    invariant every owner: Progression {
+      met.has(owner) == (@has_passed(owner, cursor) and not are_apart(key, owner))
     }
 
-    invariant every entry in @slots.entries() {
-      if entry.key < cursor { met.has(entry.value) or are_apart(key, entry.value) }
-    }
+    decreases @count_from(cursor)
 
-    decreases @slots.entries().count(entry => entry.key >= cursor)
-
-    other = @first_from(cursor) else return met
     if key.first_shared(other) is not none { met.push(other) }
-    cursor = next_slot(key, other)
-    prove every entry in @slots.entries() {
-      if slot_of(other) < entry.key < cursor { are_apart(key, entry.value) }
-    } by {
-      skipped_is_apart(key, other, entry.value)
+  }
+
+  met
+}
+
+// Returns the next key that might meet `key`, and moves the cursor past it, and past any after it
+// that can't.
+fn KeySet.next_candidate(self, key: Progression, edit cursor: Slot) -> Progression? {
+  claim if result is some(found) {
+    @has_passed(found, cursor)
+      and not @has_passed(found, old cursor)
+      and @count_from(cursor) < @count_from(old cursor)
+  } else {
+    cursor == old cursor
+      and every other: Progression { @has_passed(other, cursor) == @holds(other) }
+  }
+
+  claim every other: Progression {
+    if @has_passed(other, cursor) {
+      @has_passed(other, old cursor) or result == other or are_apart(key, other)
     }
   }
+
+  candidate = try @first_from(cursor)
+  cursor = next_slot(key, candidate)
+  prove every entry in @slots.entries() {
+    if slot_of(candidate) < entry.key < cursor { are_apart(key, entry.value) }
+  } by {
+    skipped_is_apart(key, candidate, entry.value)
+  }
+
+  candidate
+}
+
+spec fn KeySet.has_passed(self, key: Progression, cursor: Slot) -> Bool {
+  @holds(key) and slot_of(key) < cursor
+}
+
+spec fn KeySet.count_from(self, cursor: Slot) -> Int {
+  @slots.entries().count(entry => entry.key >= cursor)
 }
 
 // Returns the first key whose slot is at or after the cursor.
@@ -147,6 +165,9 @@ fn remainder(n: Int, divisor: Int) -> Int {
 
 // The last Int that a key could cover.
 fn reach(key: Progression) -> Int { key.last else Int.max_value() }
+
+// Returns the first slot that could hold a key which meets `key`.
+fn first_slot(key: Progression) -> Slot { (1, 0, key.start) }
 
 // Returns the first slot after `visited`'s that could hold a key which meets `key`. Only lanes and
 // stretches that have one of its numbers count, so a search takes a few visits for each at most.
