@@ -12,6 +12,7 @@ import ./progression { Integer, Positive, any_covers, are_all_apart, are_apart, 
 import ./search/search
 import ./series/clashes
 import ./series/ledger { Ledger }
+import ./shift/exchange { exchange_keys }
 
 must only panic explicitly
 
@@ -565,7 +566,7 @@ pub fn RepeatingMap.shift(edit self, series: Series, amount: Int) -> ignorable L
   _ = @ledgers[series].pattern.shifted(amount)
   shifted = keys.map(key => key.shifted(amount))
   proof keys_stand_for_series(self, series, keys, shifted, amount)
-  @index.exchange(keys, shifted)
+  exchange_keys(edit @index, keys, shifted)
   prove every key in shifted { key.covers(key.start) and not are_apart(key, key) }
   prove every key in shifted { keys.has(key) or not @values.has(key) }
   prove every n: i128 { not (old self).is_in_the_way(series, amount, n) }

@@ -4,9 +4,8 @@
 // there are keys. So those are kept apart and *listed* by their numbers too, and a search for a few
 // numbers looks them up there.
 
-import ../common/budget { Budget, OutOfBudget }
+import ../common/budget { Budget }
 import ../progression { Progression, are_all_apart, are_apart }
-import ../shift/sweep
 import ./collisions { Collision, is_real_and_first, sooner }
 import ./key_set { KeySet }
 
@@ -43,6 +42,8 @@ pub fn Index.new() -> Index {
   Index { unlisted: KeySet(), listed: KeySet(), owners: Map() }
 }
 
+pub fn Index.size(self) -> Int { @unlisted.size() + @listed.size() }
+
 pub fn Index.add(edit self, key: Progression) {
   proved require every other: Progression {
     if @holds(other) { are_apart(key, other) }
@@ -67,6 +68,21 @@ pub fn Index.add(edit self, key: Progression) {
   }
 }
 
+pub fn Index.add_all(edit self, keys: [Progression]) {
+  proved require are_all_apart(keys)
+  proved require every key in keys {
+    every other: Progression {
+      if @holds(other) { are_apart(key, other) }
+    }
+  }
+
+  claim every other: Progression {
+    @holds(other) == (keys.has(other) or (old self).holds(other))
+  }
+
+  for key in keys { @add(key) }
+}
+
 pub fn Index.remove(edit self, key: Progression) {
   proved require @holds(key)
   claim every other: Progression { @holds(other) == (other != key and (old self).holds(other)) }
@@ -86,55 +102,20 @@ pub fn Index.remove(edit self, key: Progression) {
   }
 }
 
-// Replaces some keys with others, unless one of those would share a number with a key that stays.
-// The collision is then at the first such number, and the index keeps the keys that it had.
-pub fn Index.exchange(edit self, leaving: [Progression], arriving: [Progression]) fails Collision {
-  proved require are_all_apart(leaving),
-    are_all_apart(arriving),
-    every key in leaving { @holds(key) }
-  claim every key: Progression {
-    @holds(key)
-      == if fails {
-        (old self).holds(key)
-      } else {
-        arriving.has(key) or ((old self).holds(key) and not leaving.has(key))
-      }
+pub fn Index.remove_all(edit self, keys: [Progression]) {
+  proved require are_all_apart(keys), every key in keys { @holds(key) }
+  claim every other: Progression {
+    @holds(other) == ((old self).holds(other) and not keys.has(other))
   }
 
-  claim is_real_and_first(
-    if fails found { some(found) } else { none },
-    arriving,
-    owner => (old self).holds(owner) and not leaving.has(owner),
-  )
-
-  // These go first, so that no search has to pass over them.
-  for at, key in leaving {
+  for at, key in keys {
     invariant every other: Progression {
-      @holds(other) == ((old self).holds(other) and not leaving[..at].has(other))
+      @holds(other) == ((old self).holds(other) and not keys[..at].has(other))
     }
 
-    prove key.covers(key.start) and not leaving[..at].has(key)
+    prove key.covers(key.start) and not keys[..at].has(key)
     @remove(key)
   }
-
-  earliest = @first_collision_of_any(arriving)
-  @add_all(if earliest is none { arriving } else { leaving })
-  if earliest is some(collision) { fail collision }
-}
-
-fn Index.add_all(edit self, keys: [Progression]) {
-  proved require are_all_apart(keys)
-  proved require every key in keys {
-    every other: Progression {
-      if @holds(other) { are_apart(key, other) }
-    }
-  }
-
-  claim every other: Progression {
-    @holds(other) == (keys.has(other) or (old self).holds(other))
-  }
-
-  for key in keys { @add(key) }
 }
 
 // Returns the first number that `key` shares with any key of the index.
@@ -143,44 +124,8 @@ pub fn Index.first_collision(self, key: Progression) -> Collision? {
   @search(key, edit work)
 }
 
-// Returns the first number that any of the keys shares with one in the index.
-//
-// Searching for each in turn is usually quickest, but may visit the whole index every time. So once
-// it has cost about that much, it takes ever longer turns with comparing them all at once.
-fn Index.first_collision_of_any(self, keys: [Progression]) -> Collision? {
-  proved require are_all_apart(keys)
-  claim is_real_and_first(result, keys, owner => @holds(owner))
-
-  // An easy search makes a few visits, and those shouldn't set off a sweep.
-  var units = @unlisted.size() + @listed.size() + 8 * keys.size
-  var earliest: Collision? = none, work = Budget(units)
-  for at, key in keys {
-    invariant is_real_and_first(earliest, keys[..at], owner => @holds(owner))
-
-    if work.is_spent() {
-      units = units.saturating_mul(4)
-      { return @compare_at_once(keys, units) } catch OutOfBudget {} { work = Budget(units) }
-    }
-
-    earliest = sooner(earliest, @search(key, edit work))
-  }
-
-  earliest
-}
-
-// Only keys that meet their hull can be in the way, and often there are none.
-fn Index.compare_at_once(self, keys: [Progression], units: Int) -> Collision? fails OutOfBudget {
-  proved require are_all_apart(keys)
-  claim if succeeds { is_real_and_first(result, keys, owner => @holds(owner)) }
-
-  others = @all_meeting(try progression.hull_of(keys))
-  var sweeping = Budget(units), searching = Budget(units)
-  sweep.first_collision(keys, others, edit sweeping) catch OutOfBudget {} {
-    sweep.search_in_reverse(keys, others, edit searching)
-  }
-}
-
-fn Index.search(self, key: Progression, edit work: Budget) -> Collision? {
+// As `first_collision`, but it also counts its work.
+pub fn Index.search(self, key: Progression, edit work: Budget) -> Collision? {
   claim is_real_and_first(result, [key], owner => @holds(owner))
 
   sooner(@unlisted.first_collision(key, edit work), @search_listed(key, edit work))
