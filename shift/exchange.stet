@@ -1,6 +1,6 @@
 // Exchanges a series' keys for their shifted ones in the index, unless another key is in the way.
 
-import ../common/budget { Budget, OutOfBudget }
+import ../common/budget { Turn }
 import ../lookup/collisions { Collision, is_real_and_first, sooner }
 import ../lookup/key_index { Index }
 import ../progression { Progression, are_all_apart }
@@ -37,39 +37,42 @@ pub fn exchange_keys(edit index: Index, leaving: [Progression], arriving: [Progr
   if earliest is some(collision) { fail collision }
 }
 
+// A search that goes well takes no more than this many units of a budget.
+const units_per_easy_search = 8
+
+// The ways to compare many keys at once, in the order that they're tried.
+type BulkMethod = sweep | search_in_reverse
+
 // Returns the first number that any of the keys shares with one in the index.
 //
-// Searching for each in turn is usually quickest, but may visit the whole index every time. So once
-// it has cost about that much, it takes ever longer turns with comparing them all at once.
+// Searching for one key after another is usually quickest, but may visit the whole index each time.
+// So its first turn allows an easy search for each key, and one pass over the index. Whenever its
+// turn is up, the bulk methods get a longer one, and if they run out too, it carries on.
 fn first_collision_of_any(index: Index, keys: [Progression]) -> Collision? {
   proved require are_all_apart(keys)
   claim is_real_and_first(result, keys, owner => index.holds(owner))
 
-  // An easy search makes a few visits, and those shouldn't set off a sweep.
-  var units = index.size() + 8 * keys.size
-  var earliest: Collision? = none, work = Budget(units)
+  var turn = Turn { units: units_per_easy_search * keys.size + index.size() }
+  var earliest: Collision? = none, key_by_key = turn.budget()
   for at, key in keys {
     invariant is_real_and_first(earliest, keys[..at], owner => index.holds(owner))
 
-    if work.is_spent() {
-      units = units.saturating_mul(4)
-      { return compare_at_once(index, keys, units) } catch OutOfBudget {} { work = Budget(units) }
+    if key_by_key.is_spent() {
+      turn.lengthen()
+
+      // Only keys that meet their hull can be in the way, and often there are none.
+      others = index.all_meeting(try progression.hull_of(keys))
+      answer = turn.first_answer(BulkMethod.all, (method, edit work) => match method {
+        :sweep => sweep.first_collision(keys, others, edit work)
+        :search_in_reverse => sweep.search_in_reverse(keys, others, edit work)
+      })
+
+      if answer is some(first) { return first }
+      key_by_key = turn.budget()
     }
 
-    earliest = sooner(earliest, index.search(key, edit work))
+    earliest = sooner(earliest, index.search(key, edit key_by_key))
   }
 
   earliest
-}
-
-// Only keys that meet their hull can be in the way, and often there are none.
-fn compare_at_once(index: Index, keys: [Progression], units: Int) -> Collision? fails OutOfBudget {
-  proved require are_all_apart(keys)
-  claim if succeeds { is_real_and_first(result, keys, owner => index.holds(owner)) }
-
-  others = index.all_meeting(try progression.hull_of(keys))
-  var sweeping = Budget(units), searching = Budget(units)
-  sweep.first_collision(keys, others, edit sweeping) catch OutOfBudget {} {
-    sweep.search_in_reverse(keys, others, edit searching)
-  }
 }
