@@ -9,6 +9,7 @@ import ./common/merge { Merge }
 import ./lookup/collisions
 import ./lookup/key_index { Index }
 import ./progression { Integer, Positive, any_covers, are_all_apart, are_apart, is_within }
+import ./search/layout { Layouts }
 import ./search/search
 import ./series/clashes
 import ./series/ledger { Ledger }
@@ -654,15 +655,22 @@ pub fn RepeatingMap.earliest_start(self, step: Int, not_before: Int = 0, end: In
   claim terminates
   claim never panics except ["deep recursion"]
 
-  stride = Positive.of(step) else fail Invalid.step_not_positive
-  start = try search.first_fit(@values.keys(), @undivided_keys(), stride, not_before, end)
+  new_step = Positive.of(step) else fail Invalid.step_not_positive
+  start = try search.first_fit(@layouts(), new_step, not_before, end)
   if end is some(limit) and start > limit { return none }
   progression.narrowed(start)
 }
 
+fn RepeatingMap.layouts(self) -> Layouts {
+  claim every n: Integer { any_covers(result.compact, n.value) == @is_occupied(n.value) }
+
+  has_divisions = @ledgers.any((_, each) => each.is_only_divided())
+  Layouts(@compact_keys(), stored: if has_divisions { @values.keys() } else { none })
+}
+
 // Returns the keys, with its pattern in place of the parts of each series that has only been
 // divided.
-fn RepeatingMap.undivided_keys(self) -> List<Progression> {
+fn RepeatingMap.compact_keys(self) -> List<Progression> {
   claim every n: Integer { any_covers(result, n.value) == @is_occupied(n.value) }
 
   var keys = List<Progression>()
@@ -673,7 +681,7 @@ fn RepeatingMap.undivided_keys(self) -> List<Progression> {
       }
     }
 
-    keys.append(each.undivided_keys())
+    keys.append(each.compact_keys())
   }
 
   keys

@@ -9,6 +9,25 @@ pub spec fn have_same_numbers(a: [Progression], b: [Progression]) -> Bool {
   every n: Integer { any_covers(a, n.value) == any_covers(b, n.value) }
 }
 
+// The layouts that a search tries, in order.
+// - `:compact` has a series' pattern in place of its parts, if it has only been divided.
+// - `:stored` has the keys as the map does.
+// - `:aligned` divides the longest compact keys again, so that they have one step.
+pub type Layout = compact | stored | aligned
+
+// A map's keys. `stored` is none if they're just the compact ones.
+pub type Layouts {
+  pub readonly compact: List<Progression>,
+  pub readonly stored: List<Progression>?,
+}
+  claim if @stored is some(keys) { have_same_numbers(keys, @compact) }
+
+pub fn Layouts.new(take compact: List<Progression>, take stored: List<Progression>?) -> Layouts {
+  proved require if stored is some(keys) { have_same_numbers(keys, compact) }
+
+  Layouts { compact, stored }
+}
+
 // Divides the longest keys so that they have one step, into at most `most_parts` between them.
 pub fn aligned(keys: [Progression], end: Int?, most_parts: Int) -> List<Progression> {
   claim have_same_numbers(result, keys)

@@ -2,11 +2,11 @@
 
 part proofs/search
 
-import ../common/budget { Budget, OutOfBudget }
+import ../common/budget { Budget, OutOfBudget, Turn }
 import ../common/modular { residue }
 import ../progression { Integer, Positive, Progression, is_term }
 import ./footprint { Footprint }
-import ./layout { have_same_numbers }
+import ./layout { Layout, Layouts, have_same_numbers }
 import ./tally { Tally }
 import ./window { Window }
 
@@ -52,73 +52,65 @@ pub spec fn is_first_fit(
 //
 // Skipping can get past billions of numbers at once, but is slow among many short keys. A tally's
 // cost is known beforehand, so skipping is only tried until it has cost as much.
-//
-// `undivided` has the same numbers as `keys`, with some divisions undone.
-pub fn first_fit(
-  keys: [Progression],
-  undivided: [Progression],
-  step: Positive,
-  low: Int,
-  end: Int?,
-) -> i128? {
-  proved require have_same_numbers(undivided, keys)
-  claim is_first_fit(result, keys, step, low, end)
+pub fn first_fit(keys: Layouts, step: Positive, low: Int, end: Int?) -> i128? {
+  claim is_first_fit(result, keys.compact, step, low, end)
 
-  proof same_numbers_block_alike(undivided, keys, step, low, end)
-  numbers = Tally(undivided, step, low, end)
-  units = numbers.cost / numbers_per_unit
-  {
-    if undivided.size == keys.size {
-      by_skipping(undivided, step, low, end, units)
-    } else {
-      by_skipping_any_layout(keys, undivided, step, low, end, units)
-    }
-  } catch OutOfBudget {} {
+  numbers = Tally(keys.compact, step, low, end)
+  tally_units = numbers.cost / numbers_per_unit
+  by_skipping_any_layout(keys, step, low, end, tally_units) catch OutOfBudget {} {
     prove every start in low..low + step {
-      numbers.blocks(Integer { value: start }.value) == is_blocked(undivided, start, step, end)
+      numbers.blocks(Integer { value: start }.value) == is_blocked(keys.compact, start, step, end)
     }
 
-    proof blocked_window_spreads(undivided, low, step, end)
+    proof blocked_window_spreads(keys.compact, low, step, end)
     numbers.first_fit()
   }
 }
 
-// Divisions usually make skipping harder, but they help if they give several series one step. So
-// three layouts take ever longer turns: the undivided one, today's, and one with a common step.
+// Divisions usually make skipping harder, but they help if they give several series one step. So if
+// there's a choice of layouts, they take ever longer turns. Only the compact one gets a turn as
+// long as `most_units`.
 fn by_skipping_any_layout(
-  keys: [Progression],
-  undivided: [Progression],
+  keys: Layouts,
   step: Positive,
   low: Int,
   end: Int?,
   most_units: Int,
 ) -> i128? fails OutOfBudget {
-  proved require have_same_numbers(undivided, keys)
-  claim if succeeds { is_first_fit(result, keys, step, low, end) }
+  claim if succeeds { is_first_fit(result, keys.compact, step, low, end) }
 
-  proof same_numbers_block_alike(undivided, keys, step, low, end)
-  var units: Positive = first_turn_windows * units_per_key * (keys.size + 1)
-  loop {
-    decreases Int.max_value() - units
+  if keys.stored is some(stored) {
+    var turn = Turn { units: first_turn_windows * units_per_key * (stored.size + 1) }
+    proof same_numbers_block_alike(stored, keys.compact, step, low, end)
+    while turn.units < most_units {
+      invariant turn.units >= 1
+      decreases Int.max_value() - turn.units
 
-    turn = min(units, most_units)
-    { return by_skipping(undivided, step, low, end, turn) } catch OutOfBudget {} {}
-    if units >= most_units { fail OutOfBudget {} }
-    { return by_skipping(keys, step, low, end, turn) } catch OutOfBudget {} {}
-    aligned = layout.aligned(undivided, end, keys.size)
-    proof same_numbers_block_alike(aligned, keys, step, low, end)
-    { return by_skipping(aligned, step, low, end, turn) } catch OutOfBudget {} {}
-    units = units.saturating_mul(4)
+      answer = turn.first_answer(Layout.all, (tried, edit work) => match tried {
+        :compact => by_skipping(keys.compact, step, low, end, edit work)
+        :stored => by_skipping(stored, step, low, end, edit work)
+        :aligned => {
+          aligned = layout.aligned(keys.compact, end, stored.size)
+          proof same_numbers_block_alike(aligned, keys.compact, step, low, end)
+          by_skipping(aligned, step, low, end, edit work)
+        }
+      })
+
+      if answer is some(start) { return start }
+      turn.lengthen()
+    }
   }
+
+  var last_turn = Budget(most_units)
+  by_skipping(keys.compact, step, low, end, edit last_turn)
 }
 
 // If a start fits then so does the one that's a step later. So once some window of `step` starts
 // has one that fits, every later window does too, and the first can be found by halving.
-fn by_skipping(keys: [Progression], step: Positive, low: Int, end: Int?, units: Int) -> i128?
+fn by_skipping(keys: [Progression], step: Positive, low: Int, end: Int?, edit work: Budget) -> i128?
     fails OutOfBudget {
   claim if succeeds { is_first_fit(result, keys, step, low, end) }
 
-  var work = Budget(units)
   if first_in_window(keys, step, low, end, edit work) is some(start) { return start }
   proof blocked_window_spreads(keys, low, step, end)
 

@@ -5,8 +5,8 @@ import ../tests/fixtures { crowded_map_and_step }
 import ../tests/model { Plain, Small }
 
 fn expect_agreement(keys: [Progression], step: Positive, low: Int, end: Int?) {
-  expect by_skipping(keys, step, low, end, Int.max_value())
-    == Tally(keys, step, low, end).first_fit()
+  var work = Budget()
+  expect by_skipping(keys, step, low, end, edit work) == Tally(keys, step, low, end).first_fit()
 }
 
 type NewStep = Int where 1 <= it <= 200

@@ -97,8 +97,11 @@ pub fn Ledger.keys(self) -> List<Progression> {
   keys
 }
 
+// Whether it has several keys, which still hold all of the pattern.
+pub fn Ledger.is_only_divided(self) -> Bool { @held.size > 1 and @gaps.is_empty() }
+
 // Returns the keys in any order, or just the pattern if it has only been divided.
-pub fn Ledger.undivided_keys(self) -> List<Progression> {
+pub fn Ledger.compact_keys(self) -> List<Progression> {
   claim every n: Integer { any_covers(result, n.value) == @holds(n.value) }
 
   if @held.is_empty() or @gaps.is_empty() { [@pattern] } else { @held.keys() }
