@@ -48,7 +48,7 @@ END
 )
 
 # A call that's added to the package has to be added to the program too.
-for call in $(sed -nE 's/^pub fn (RepeatingMap|Progression)\.([a-z_0-9]+).*/\2/p' ./*.stet); do
+for call in $(sed -nE 's/^pub fn (RepeatingMap|Progression)\.([a-z_0-9]+).*/\2/p' ./*.stet map/*.stet); do
   case $program in
     *".$call("*) ;;
     *) echo "The program doesn't call $call."; exit 1 ;;
