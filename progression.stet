@@ -70,6 +70,10 @@ pub spec fn are_apart(a: Progression, b: Progression) -> Bool {
 // Any integer at all, where `any n: i128` would stop at 128 bits.
 pub spec data Integer { value: Int }
 
+// The number itself. The prover only tries an `every n: Integer` or an `any n: Integer` on Integers
+// that the proof mentions, so a step uses this to have it try a plain number.
+pub spec fn as_integer(number: Int) -> Int { Integer { value: number }.value }
+
 // Whether it shares a number with start, start + step and so on, up to `end`. Unlike a key's, that
 // start may be past the largest Int.
 pub spec fn Progression.meets(self, start: Int, step: Int, end: Int?) -> Bool {

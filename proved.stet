@@ -51,7 +51,7 @@ pub proof fn insert_agrees_with_the_suggested_start(
     progression.meeting_comes_soon(key, start, step, end)
   }
 
-  prove is_accepted == map.has_room(progression.Integer { value: start }.value, step, end)
+  prove is_accepted == map.has_room(progression.as_integer(start), step, end)
 }
 
 // What a caller's loop sees: each occupied number in the range, once and in ascending order, with

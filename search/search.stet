@@ -4,7 +4,7 @@ part proofs/search
 
 import ../common/budget { Budget, OutOfBudget, Turn }
 import ../common/modular { residue }
-import ../progression { Integer, Positive, Progression, is_term }
+import ../progression { Integer, Positive, Progression, as_integer, is_term }
 import ./footprint { Footprint }
 import ./layout { Layout, Layouts, have_same_numbers }
 import ./tally { Tally }
@@ -59,7 +59,7 @@ pub fn first_fit(keys: Layouts, step: Positive, low: Int, end: Int?) -> i128? {
   tally_units = numbers.cost / numbers_per_unit
   by_skipping_any_layout(keys, step, low, end, tally_units) catch OutOfBudget {} {
     prove every start in low..low + step {
-      numbers.blocks(Integer { value: start }.value) == is_blocked(keys.compact, start, step, end)
+      numbers.blocks(as_integer(start)) == is_blocked(keys.compact, start, step, end)
     }
 
     proof blocked_window_spreads(keys.compact, low, step, end)

@@ -5,7 +5,7 @@
 part proofs/tally
 
 import ../common/modular
-import ../progression { Integer, Positive, Progression, is_term, is_within }
+import ../progression { Integer, Positive, Progression, as_integer, is_term, is_within }
 
 must only panic explicitly
 
@@ -128,7 +128,7 @@ pub fn Tally.first_fit(self) -> i128? {
     lasts = @last_numbers(done)
     least = lasts.min() else panic("a pass has at least one phase")
     if least < forever_taken {
-      prove not @blocks(Integer { value: least + @step }.value)
+      prove not @blocks(as_integer(least + @step))
       earliest = min(least + @step, earliest else (least + @step))
     }
 

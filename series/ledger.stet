@@ -4,7 +4,7 @@ part proofs/ledger
 
 import ../common/merge { Merge }
 import ../progression {
-  Integer, Overflow, Positive, Progression, any_covers, are_apart, is_within, moved,
+  Integer, Overflow, Positive, Progression, any_covers, are_apart, as_integer, is_within, moved,
 }
 import ./gaps { Gaps }
 
@@ -198,7 +198,7 @@ pub fn Ledger.replace(edit self, key: Progression, pieces: [Progression], freed:
       @gaps.covers(place) == ((old @gaps).covers(place) or any_covers(freed[..at], place + offset))
     }
 
-    prove gap.covers(Integer { value: gap.start }.value) and key.covers(gap.start)
+    prove gap.covers(as_integer(gap.start)) and key.covers(gap.start)
     prove key.covers(key.start - offset + offset) and key.start >= @pattern.start
     prove every place: i128 {
       every i in 0..at {

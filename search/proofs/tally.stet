@@ -115,6 +115,6 @@ proof fn tail_is_exact(
     progression.term_after(key.start, key.step, first, passed + at + cycle * cycles)
     modular.residue_repeats(tail.number(at) - start, step, laps * cycles)
     prove is_within(number, key.cutoff(end))
-    prove key.meets_at(Integer { value: number }.value, start, step, end)
+    prove key.meets_at(as_integer(number), start, step, end)
   }
 }
