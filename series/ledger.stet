@@ -4,7 +4,8 @@ part proofs/ledger
 
 import ../common/merge { Merge }
 import ../progression {
-  Integer, Overflow, Positive, Progression, any_covers, are_apart, as_integer, is_within, moved,
+  Integer, Overflow, Positive, Progression, any_covers, are_all_apart, are_apart, as_integer,
+  is_within, moved,
 }
 import ./gaps { Gaps }
 
@@ -18,34 +19,45 @@ must only panic explicitly
 //
 // The gaps are kept where they'd be if the pattern started at the smallest Int. So they needn't
 // move when it does, and they still fit if a shift takes exceptions past the largest Int.
-pub type Ledger { pub readonly pattern: Progression, held: Map<Progression, Origin>, gaps: Gaps }
-  claim every a, _ in @held {
-    every b, _ in @held { a == b or are_apart(a, b) }
-  }
-  claim every key, origin in @held { origin is :booked or key.has_one_number() }
-  claim every key, origin in @held {
-    every place: i128 {
-      if key.covers(place + offset_of(@pattern)) {
-        @pattern.covers(place + offset_of(@pattern))
-          and @gaps.covers(place) == (origin is :restored)
-      }
-    }
-  }
-  claim every place: i128 {
-    if @gaps.covers(place) {
-      @pattern.covers(place + offset_of(@pattern)) and @held.size > 0
-    }
-  }
-  claim every place: i128 {
-    if @pattern.covers(place + offset_of(@pattern)) and @held.size > 0 {
-      @gaps.covers(place)
-        or any key: Progression { @held.has(key) and key.covers(place + offset_of(@pattern)) }
-    }
-  }
+pub type Ledger { pub readonly pattern: Progression, held: Held, gaps: Gaps }
+  claim are_valid_keys(@held)
+  claim is_balanced(@pattern, @held, @gaps)
   // A series that has given nothing up holds exactly its pattern, however far that goes.
   claim if @held.size > 0 and @gaps.is_empty() { fills(@held, @pattern) }
 
-spec fn fills(held: Map<Progression, Origin>, pattern: Progression) -> Bool {
+type Held = Map<Progression, Origin>
+type Origin = booked | restored
+
+// Whether the keys are apart, and each restored one has just one number.
+spec fn are_valid_keys(held: Held) -> Bool {
+  every a, _ in held {
+    every b, _ in held { a == b or are_apart(a, b) }
+  } and every key, origin in held { origin is :booked or key.has_one_number() }
+}
+
+// Whether the keys and the gaps have exactly the pattern's numbers between them, and share just the
+// restored ones.
+spec fn is_balanced(pattern: Progression, held: Held, given_up: Gaps) -> Bool {
+  offset = offset_of(pattern)
+  every key, origin in held {
+    every place: i128 {
+      if key.covers(place + offset) {
+        pattern.covers(place + offset) and given_up.covers(place) == (origin is :restored)
+      }
+    }
+  }
+    and every place: i128 {
+      if given_up.covers(place) { pattern.covers(place + offset) and held.size > 0 }
+    }
+    and every place: i128 {
+      if pattern.covers(place + offset) and held.size > 0 {
+        given_up.covers(place)
+          or any key: Progression { held.has(key) and key.covers(place + offset) }
+      }
+    }
+}
+
+spec fn fills(held: Held, pattern: Progression) -> Bool {
   opaque
 
   every n: Integer {
@@ -53,12 +65,10 @@ spec fn fills(held: Map<Progression, Origin>, pattern: Progression) -> Bool {
   }
 }
 
-type Origin = booked | restored
-
 // How far a pattern's numbers are above their places in the gaps.
 fn offset_of(pattern: Progression) -> u64 { u64(i128(pattern.start) - Int.min_value()) }
 
-// With this conversion inside `replace`, each caller's release would have to prove all of that.
+// With this conversion inside `give_up`, each caller's release would have to prove all of that.
 fn step_of(pattern: Progression) -> Positive { pattern.step }
 
 pub spec fn Ledger.has_key(self, key: Progression) -> Bool {
@@ -116,103 +126,39 @@ pub fn Ledger.replace(edit self, key: Progression, pieces: [Progression], freed:
     @has_key(other) == (pieces.has(other) or (other != key and (old self).has_key(other)))
   }
 
-  prove every piece in pieces { not key.has_one_number() or piece.has_one_number() } by {
-    progression.part_of_single(key, piece)
-  }
+  proof freed_numbers_were_held(self, key, pieces, freed)
+  origin = replace_held(edit @held, key, pieces)
 
-  origin = @held.swap_remove(key) else :booked
-  @held.reserve(pieces.size)
+  // A restored number is in the gaps already.
+  if origin is :booked { give_up(edit @gaps, @pattern, freed) }
+  proof replacement_is_sound(old self, @held, @gaps, key, pieces, freed)
+}
+
+// Replaces a key with pieces that have its origin, and returns that.
+fn replace_held(edit held: Held, key: Progression, pieces: [Progression]) -> Origin {
+  claim result == origin_of(old held, key) and has_replaced(held, old held, key, pieces)
+
+  origin = held.swap_remove(key) else :booked
+  held.reserve(pieces.size)
   for at, piece in pieces {
-    invariant every other: Progression {
-      @held.get(other)
-        == if pieces[..at].has(other) {
-          some(origin)
-        } else if other == key {
-          none
-        } else {
-          (old @held).get(other)
-        }
-    }
+    invariant has_replaced(held, old held, key, pieces[..at])
 
-    @held[piece] = origin
+    held[piece] = origin
   }
 
-  prove @held.size > 0
-  prove every other: Progression {
-    @held.has(other) == (pieces.has(other) or (other != key and (old self).has_key(other)))
-  }
+  origin
+}
 
-  prove every other: Progression {
-    if (old @held).has(other) and other != key { are_apart(key, other) }
-  }
-
-  prove every a: Progression {
-    every b: Progression {
-      if @held.has(a) and @held.has(b) and a != b { are_apart(a, b) }
-    }
-  }
-
-  offset = offset_of(@pattern)
-  prove every place: i128 {
-    key.covers(place + offset)
-        == (any_covers(pieces, place + offset) or any_covers(freed, place + offset))
-      and not (any_covers(pieces, place + offset) and any_covers(freed, place + offset))
-  } by {
-    progression.split_at(key, pieces, freed, place + offset)
-  }
-
-  prove every place: i128 {
-    if key.covers(place + offset) {
-      @pattern.covers(place + offset) and @gaps.covers(place) == (origin is :restored)
-    }
-  }
-
-  prove every other: Progression {
-    every place: i128 {
-      if (old @held).has(other) and other != key {
-        not (key.covers(place + offset) and other.covers(place + offset))
-      }
-    }
-  } by {
-    progression.never_meet(key, other, place + offset)
-  }
-
-  prove every other, its_origin in @held {
-    every place: i128 {
-      if other.covers(place + offset) {
-        @pattern.covers(place + offset)
-          and @gaps.covers(place) == (its_origin is :restored)
-          and not any_covers(freed, place + offset)
-      }
-    }
-  }
-
-  if origin is :restored { return }
-  prove if freed.is_empty() and @gaps.is_empty() { fills(@held, @pattern) } by {
-    division_fills(old self, @held, key, pieces, freed)
-  }
+// Adds some of a pattern's numbers to its gaps.
+fn give_up(edit given_up: Gaps, pattern: Progression, freed: [Progression]) {
+  proved require can_give_up(given_up, pattern, freed)
+  claim has_given_up(given_up, old given_up, pattern, freed)
 
   for at, gap in freed {
-    invariant if @gaps.is_empty() { at == 0 and (old @gaps).is_empty() }
-    invariant every place: i128 {
-      @gaps.covers(place) == ((old @gaps).covers(place) or any_covers(freed[..at], place + offset))
-    }
+    invariant has_given_up(given_up, old given_up, pattern, freed[..at])
 
-    prove gap.covers(as_integer(gap.start)) and key.covers(gap.start)
-    prove key.covers(key.start - offset + offset) and key.start >= @pattern.start
-    prove every place: i128 {
-      every i in 0..at {
-        not (freed[i].covers(place + offset) and gap.covers(place + offset))
-      }
-    } by {
-      progression.never_meet(freed[i], gap, place + offset)
-    }
-
-    prove every place: i128 {
-      moved(gap, -i128(offset)).covers(place) == gap.covers(place + offset)
-    }
-
-    @gaps.add(moved(gap, -i128(offset)), step_of(@pattern))
+    proof gap_has_new_places(freed, at, offset_of(pattern))
+    given_up.add(moved(gap, -i128(offset_of(pattern))), step_of(pattern))
   }
 }
 
@@ -240,45 +186,26 @@ pub fn Ledger.shift(edit self, amount: Int) {
       == any key: Progression { (old self).has_key(key) and key.moves_to(target, amount) }
   }
 
-  var held = Map<Progression, Origin>()
-  held.reserve(@held.size)
-  for key, origin in @held {
-    invariant every target, its_origin in held {
-      any source: Progression {
-        @held.get(source) == its_origin and source.moves_to(target, amount)
-      }
-    }
-
-    invariant every source, _ in @held { _rest.has(source) or held.has(moved(source, amount)) }
-
-    held[moved(key, amount)] = origin
-  }
-
-  prove every a, _ in @held {
-    every b, _ in @held { a == b or are_apart(moved(a, amount), moved(b, amount)) }
-  } by {
-    if a != b {
-      progression.moved_stay_apart(a, b, moved(a, amount), moved(b, amount), amount)
-    }
-  }
-
-  prove if fills(@held, @pattern) { fills(held, moved(@pattern, amount)) } by {
-    prove every n: Integer {
-      moved(@pattern, amount).covers(n.value)
-        == any key: Progression { held.has(key) and key.covers(n.value) }
-    } by {
-      spec source = Integer { value: n.value - amount }
-      prove @pattern.covers(source.value)
-        == any key: Progression { @held.has(key) and key.covers(source.value) }
-      prove every key, _ in @held {
-        held.has(moved(key, amount))
-          and moved(key, amount).covers(n.value) == key.covers(source.value)
-      }
-    }
-  }
-
+  held = moved_keys(@held, amount)
+  proof shift_is_sound(self, held, amount)
   @held = held
   @pattern = moved(@pattern, amount)
+}
+
+fn moved_keys(held: Held, amount: Int) -> Held {
+  proved require every key, _ in held { key.can_move(amount) }
+  claim come_from(result, held, amount) and every key, _ in held { result.has(moved(key, amount)) }
+
+  var targets = Held()
+  targets.reserve(held.size)
+  for key, origin in held {
+    invariant come_from(targets, held, amount)
+    invariant every source, _ in held { _rest.has(source) or targets.has(moved(source, amount)) }
+
+    targets[moved(key, amount)] = origin
+  }
+
+  targets
 }
 
 // The numbers of a series' pattern that it doesn't hold, in ascending order.
