@@ -441,20 +441,10 @@ pub fn RepeatingMap.shift(edit self, series: Series, amount: Int) -> ignorable L
   shifted = keys.map(key => key.shifted(amount))
   proof keys_stand_for_series(self, series, keys, shifted, amount)
   exchange_keys(edit @index, keys, shifted)
-  prove every key in shifted { key.covers(key.start) and not are_apart(key, key) }
-  prove every key in shifted { keys.has(key) or not @values.has(key) }
-  prove every n: i128 { not (old self).is_in_the_way(series, amount, n) }
+  proof the_way_was_clear(old self, series, keys, shifted, amount)
   move_entries(edit @values, keys, shifted)
   @ledgers[series].shift(amount)
-  prove every key: Progression { is_in_ledger(@ledgers, series, key) == shifted.has(key) }
-  prove every key: Progression { (@values.get(key)?.series == series) == shifted.has(key) }
-  prove every key: Progression {
-    every other: Series {
-      other == series or is_in_ledger(@ledgers, other, key) == (@values.get(key)?.series == other)
-    }
-  }
-
-  prove @differs_only_in(old self, series)
+  proof ledgers_follow_values(old self, @values, @ledgers, series, keys, shifted)
   shifted
 }
 

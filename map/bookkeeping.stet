@@ -141,15 +141,7 @@ fn move_entries<V: Owned>(
   require sources.size == targets.size
   proved require are_all_apart(sources), are_all_apart(targets)
   proved require every key in sources { values.has(key) }
-  claim every at, key in targets { identical(values.get(key), (old values).get(sources[at])) }
-  claim every key: Progression {
-    targets.has(key)
-      or if sources.has(key) {
-        not values.has(key)
-      } else {
-        identical(values.get(key), (old values).get(key))
-      }
-  }
+  claim has_moved_entries(values, old values, sources, targets)
 
   var entries = List<Entry<V>>()
   for at, key in sources {

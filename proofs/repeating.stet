@@ -31,6 +31,14 @@ proof fn keys_stand_for_series<V: Owned>(
   claim are_all_apart(keys) and are_all_apart(shifted)
   claim every n: i128 { any_covers(shifted, n) == map.holds(series, n - amount) }
   claim every at in 1..shifted.size { shifted[at - 1].start < shifted[at].start }
+  claim every n: i128 {
+    if map.is_in_the_way(series, amount, n) {
+      any_covers(shifted, n) and any owner: Progression {
+        map.index.holds(owner) and not keys.has(owner) and owner.covers(n)
+      }
+    }
+  }
+
   claim every key in keys { key.can_move(amount) }
   claim every target: Progression {
     shifted.has(target) == any key: Progression {
@@ -54,5 +62,76 @@ proof fn keys_stand_for_series<V: Owned>(
 
   prove every n: i128 {
     every at, key in keys { shifted[at].covers(n) == key.covers(n - amount) }
+  }
+}
+
+// If the index took the shifted keys, then nothing of another series was where they land.
+proof fn the_way_was_clear<V: Owned>(
+  map: RepeatingMap<V>,
+  series: Series,
+  keys: [Progression],
+  shifted: [Progression],
+  amount: Int,
+) {
+  require map.are_the_keys(series, keys)
+  require every n: i128 { any_covers(shifted, n) == map.holds(series, n - amount) }
+  require collisions.is_first(
+    none,
+    shifted,
+    owner => map.index.holds(owner) and not keys.has(owner),
+  )
+  claim every key in shifted { keys.has(key) or not map.values.has(key) }
+  claim every n: i128 { not map.is_in_the_way(series, amount, n) }
+
+  prove every key in shifted { key.covers(key.start) and not are_apart(key, key) }
+}
+
+// Whether these are the entries of `before`, with each source's moved to the matching target.
+spec fn has_moved_entries<V: Owned>(
+  values: Map<Progression, Entry<V>>,
+  before: Map<Progression, Entry<V>>,
+  sources: [Progression],
+  targets: [Progression],
+) -> Bool {
+  sources.size == targets.size
+    and every at, key in targets { identical(values.get(key), before.get(sources[at])) }
+    and every key: Progression {
+      targets.has(key)
+        or if sources.has(key) {
+          not values.has(key)
+        } else {
+          identical(values.get(key), before.get(key))
+        }
+    }
+}
+
+// After a shift, each key is in its own series' ledger again, and other series have their entries.
+proof fn ledgers_follow_values<V: Owned>(
+  before: RepeatingMap<V>,
+  values: Map<Progression, Entry<V>>,
+  ledgers: Map<Series, Ledger>,
+  series: Series,
+  keys: [Progression],
+  shifted: [Progression],
+) {
+  require before.are_the_keys(series, keys), has_moved_entries(values, before.values, keys, shifted)
+  require every key in shifted { keys.has(key) or not before.values.has(key) }
+  require every key: Progression { is_in_ledger(ledgers, series, key) == shifted.has(key) }
+  require every other: Series {
+    other == series or identical(ledgers.get(other), before.ledgers.get(other))
+  }
+
+  claim every key: Progression { (values.get(key)?.series == series) == shifted.has(key) }
+  claim every key: Progression {
+    if (values.get(key)?.series else series) != series
+        or (before.series_of_key(key) else series) != series {
+      identical(values.get(key), before.values.get(key))
+    }
+  }
+
+  claim every key: Progression {
+    every other: Series {
+      is_in_ledger(ledgers, other, key) == (values.get(key)?.series == other)
+    }
   }
 }
