@@ -246,6 +246,7 @@ pub fn RepeatingMap.cut<V: Owned + Copy>(edit self, number: Int) -> ignorable Li
   key = try @owner(number)
   pieces = key.without(number)
   @replace(key, pieces, freed: [Progression.single(number)])
+  proof pieces_keep_values(old self, self, key, pieces)
   pieces
 }
 
@@ -273,6 +274,7 @@ pub fn RepeatingMap.divide<V: Owned + Copy>(
   if not @has_key(key) { return none }
   pieces = key.divide(parts)
   @replace(key, pieces, freed: [])
+  proof pieces_keep_values(old self, self, key, pieces)
   pieces
 }
 
@@ -440,8 +442,8 @@ pub fn RepeatingMap.shift(edit self, series: Series, amount: Int) -> ignorable L
   _ = @ledgers[series].pattern.shifted(amount)
   shifted = keys.map(key => key.shifted(amount))
   proof keys_stand_for_series(self, series, keys, shifted, amount)
+  proof index_finds_what_is_in_the_way(self, series, keys, shifted, amount)
   exchange_keys(edit @index, keys, shifted)
-  proof the_way_was_clear(old self, series, keys, shifted, amount)
   move_entries(edit @values, keys, shifted)
   @ledgers[series].shift(amount)
   proof ledgers_follow_values(old self, @values, @ledgers, series, keys, shifted)
@@ -468,7 +470,9 @@ pub fn RepeatingMap.earliest_start(self, step: Int, not_before: Int = 0, end: In
   claim never panics except ["deep recursion"]
 
   new_step = Positive.of(step) else fail Invalid.step_not_positive
-  start = try search.first_fit(@layouts(), new_step, not_before, end)
+  layouts = @layouts()
+  proof layout_stands_for_map(self, layouts.compact, step, end)
+  start = try search.first_fit(layouts, new_step, not_before, end)
   if end is some(limit) and start > limit { return none }
   progression.narrowed(start)
 }

@@ -18,6 +18,25 @@ proof fn owners_stand_for_map<V: Owned>(
   claim clashes.is_bookable(pattern, owners, max_skips) == map.fits_around(pattern, max_skips)
 }
 
+// A number keeps its value when a key is replaced by pieces of it, unless they leave it out.
+proof fn pieces_keep_values<V: Owned>(
+  before: RepeatingMap<V>,
+  after: RepeatingMap<V>,
+  key: Progression,
+  pieces: [Progression],
+) {
+  require before.has_key(key), after.has_replaced(before, key, pieces)
+  claim every n: Int {
+    if key.covers(n) == any_covers(pieces, n) { identical(after.get(n), before.get(n)) }
+  } by {
+    if after.owner(n) is some(owner) {
+      prove before.owner(n) == if pieces.has(owner) { key } else { owner }
+    } else {
+      prove before.owner(n) is none
+    }
+  }
+}
+
 // Shifting a series' keys one by one shifts its numbers, and leaves the keys apart and in order.
 proof fn keys_stand_for_series<V: Owned>(
   map: RepeatingMap<V>,
@@ -31,14 +50,6 @@ proof fn keys_stand_for_series<V: Owned>(
   claim are_all_apart(keys) and are_all_apart(shifted)
   claim every n: i128 { any_covers(shifted, n) == map.holds(series, n - amount) }
   claim every at in 1..shifted.size { shifted[at - 1].start < shifted[at].start }
-  claim every n: i128 {
-    if map.is_in_the_way(series, amount, n) {
-      any_covers(shifted, n) and any owner: Progression {
-        map.index.holds(owner) and not keys.has(owner) and owner.covers(n)
-      }
-    }
-  }
-
   claim every key in keys { key.can_move(amount) }
   claim every target: Progression {
     shifted.has(target) == any key: Progression {
@@ -65,8 +76,9 @@ proof fn keys_stand_for_series<V: Owned>(
   }
 }
 
-// If the index took the shifted keys, then nothing of another series was where they land.
-proof fn the_way_was_clear<V: Owned>(
+// The index's first collision is at the first number that's in the way. If it finds none, then no
+// other series has a key where the shifted ones land.
+proof fn index_finds_what_is_in_the_way<V: Owned>(
   map: RepeatingMap<V>,
   series: Series,
   keys: [Progression],
@@ -75,13 +87,26 @@ proof fn the_way_was_clear<V: Owned>(
 ) {
   require map.are_the_keys(series, keys)
   require every n: i128 { any_covers(shifted, n) == map.holds(series, n - amount) }
-  require collisions.is_first(
+  claim every found: Collision {
+    if collisions.is_first(
+      found,
+      shifted,
+      owner => map.index.holds(owner) and not keys.has(owner),
+    ) {
+      every n: i128 {
+        n >= found.number or not map.is_in_the_way(series, amount, n)
+      }
+    }
+  }
+
+  claim if collisions.is_first(
     none,
     shifted,
     owner => map.index.holds(owner) and not keys.has(owner),
-  )
-  claim every key in shifted { keys.has(key) or not map.values.has(key) }
-  claim every n: i128 { not map.is_in_the_way(series, amount, n) }
+  ) {
+    every key in shifted { keys.has(key) or not map.values.has(key) }
+      and every n: i128 { not map.is_in_the_way(series, amount, n) }
+  }
 
   prove every key in shifted { key.covers(key.start) and not are_apart(key, key) }
 }
@@ -133,5 +158,19 @@ proof fn ledgers_follow_values<V: Owned>(
     every other: Series {
       is_in_ledger(ledgers, other, key) == (values.get(key)?.series == other)
     }
+  }
+}
+
+// Any keys that have the map's numbers block the same starts as its own do.
+proof fn layout_stands_for_map<V: Owned>(
+  map: RepeatingMap<V>,
+  keys: [Progression],
+  step: Int,
+  end: Int?,
+) {
+  require every n: Integer { any_covers(keys, n.value) == map.is_occupied(n.value) }
+  claim every start: Integer {
+    map.has_room(start.value, step, end)
+      == (is_within(start.value, end) and not search.is_blocked(keys, start.value, step, end))
   }
 }
