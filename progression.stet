@@ -181,6 +181,8 @@ pub fn Progression.first_from(self, low: Int) -> i128? {
     if @covers(n) and n >= low { result is some(first) and first <= n }
   }
 
+  // This saves a hot path from testing the end.
+  if low <= @start { return @start }
   first = @first_term_from(low)
   if @ends_before(first) { none } else { first }
 }
@@ -191,8 +193,8 @@ fn Progression.first_term_from(self, low: i128) -> i128 {
   claim @is_first_term(result, low) and result < max(low, @start) + @step
 
   if low <= @start { return @start }
-  behind = u64(low - 1 - @start)
-  low - 1 - behind % u64(@step) + @step
+  behind = low - 1 - @start
+  low - 1 - behind % @step + @step
 }
 
 internal spec fn Progression.is_first_term(self, term: Int, low: Int) -> Bool {

@@ -104,8 +104,8 @@ pub fn KeySet.all_meeting(self, key: Progression) -> List<Progression> {
 }
 
 // Returns the next key that might meet `key`, and moves the cursor past it, and past any after it
-// that can't.
-fn KeySet.next_candidate(self, key: Progression, edit cursor: Slot) -> Progression? {
+// that can't. It's inline since a call would add a few percent to every lookup.
+inline fn KeySet.next_candidate(self, key: Progression, edit cursor: Slot) -> Progression? {
   claim if result is some(found) {
     @has_passed(found, cursor)
       and not @has_passed(found, old cursor)
