@@ -1,8 +1,11 @@
 # repeating
-A map whose keys are arithmetic progressions, such as every sixth tick from the fourth. No two keys
-ever share a number, however far in the future they would meet.
+This Stet package keeps track of recurring slots, such as jobs that share a machine or classes that
+share a hall. It's a map whose keys are arithmetic progressions, such as every sixth tick from the
+fourth. It refuses a key that would ever share a number with another, however far in the future, and
+it can find the earliest start at which a new one would fit.
 
-Add it to a program with `stet add PATH_TO_THIS_FOLDER local/repeating`, and then:
+Add it to your program with `stet add PATH_TO_THIS_FOLDER local/repeating`. This example books a
+backup, finds room for a second job that would collide with it, and prints the schedule:
 
 ```stet
 import local/repeating { Progression, RepeatingMap }
@@ -21,7 +24,7 @@ fn main() {
   for slot in jobs.walk(0, 16) { Console.print("{slot.number} {slot.value}") }
 }
 ```
-demo/main.stet is a longer example.
+There's a longer example in demo/main.stet.
 
 ## Keys
 `Progression(start, step, end)` takes any Int as its start, and a step of at least 1. The end is
@@ -121,42 +124,44 @@ call fails or the series has ended. To keep the value, check first. `insert` suc
 `first_collision(key)` is none. `restore` does if `pattern_of(series)` gives a pattern that `has` the
 number, and `owner(number)` is none.
 
-## Speed
-bench/main.stet times the map at large sizes.
-- A lookup takes a few index searches for each *different* step in the map: about 1 µs among a
-  million keys with one step, and 0.3 ms among 5,000 different steps.
-- An insertion costs at most about a lookup for each of the key's numbers, wherever it lies. A long
-  or endless key isn't walked. It takes a short calculation for each key that it could meet, and at
-  worst that's every key, as when an endless key goes in among many single numbers.
-- Keys with up to 16 numbers are also listed by those, at about 100 bytes a number. Until more than
-  500 of them share a step, it doesn't count as a different step for a lookup or another such key.
-- A walk starts by visiting every key, and then takes a heap operation for each number.
-- A division builds all of its parts, at about 200 bytes each, and has no limit on their count. So a
-  count in the billions runs out of memory.
-- `insert_around` searches as an insertion does, and counts the clashes by arithmetic, so it fails
-  at once however many there are. If it succeeds, each skip takes about 1 µs and 300 bytes, and only
-  your allowance limits them.
-- `keys_of`, `set_all` and `cancel` visit only that series' keys. A walk of its exceptions starts by
-  visiting each stretch or part that it has given up, and then takes a heap operation for each
-  exception or restored number.
-- A shift costs about a removal and an addition for each of the series' keys, however many numbers
-  or exceptions it has, and usually at most a few passes over the other keys: under 0.1 s for 20,000
-  keys among 100,000. It can cost more only if many other keys cross the shifted pattern. For
-  instance, 100,000 keys in the exceptions of a series whose parts have 200 different steps take 8 s.
-- Cutting each occurrence of an undivided series as it passes takes no more memory as time goes on.
-  An ended series takes none, though the map's tables keep their capacity for later use.
-- `earliest_start` skips blocked stretches by arithmetic, and treats keys with the same step as one,
-  as it does a series that has only been divided. That usually takes from one to 65 passes over the
-  keys. Once it has cost as much as going through the occupied numbers would, it does that instead,
-  in a table of up to 128 MB. So it's never much slower than a walk, and usually far quicker.
+## Speed and memory
+A key takes no more room for being long or endless, so costs depend mostly on how many keys there
+are, and how many different steps they have. These times are for an optimized build. To measure your
+own machine, build and run bench/main.stet.
 
-**Which searches may still be slow.** `earliest_start` solves a covering problem, for which no
-method is known that's always fast, and it has no time limit. It can take minutes or far longer if
-the new step is in the billions or more, and keys with *different* steps and billions of numbers
-only just cover it between them. Those can be separate series, or the parts of one that was divided
-unevenly and has also given up a number, by a cut, a skip or a removal.
+| Call | What it costs |
+|-|-|
+| `owner`, `get` | A lookup does a little work for each *different* step in the map. That's about 1 µs among a million keys with one step, and 0.3 ms among 5,000 different steps. |
+| `insert`, `first_collision` | These cost at most about a lookup for each of the key's numbers. A long or endless key takes a short calculation for each key that it could meet. At worst that's every key, as when it goes in among many single numbers. |
+| `insert_around` | It searches as `insert` does, and a refusal comes at once however many numbers clash. Otherwise each skip takes about 1 µs and 300 bytes. |
+| `divide` | Each part takes about 200 bytes. |
+| `walk` | Even a short walk starts by visiting every key. It then takes a heap operation for each number. |
+| `exceptions` | It starts by visiting each stretch or part that the series has given up. It then takes a heap operation for each exception or restored number. |
+| `keys_of`, `set_all`, `cancel` | These visit only that series' keys. |
+| `shift` | It removes and adds each of the series' keys, however many numbers or exceptions it has, and usually makes at most a few passes over the other keys. Shifting 20,000 keys among 100,000 takes under 0.1 s. |
+| `earliest_start` | It usually takes from one to 65 passes over the keys, and is never much slower than walking every occupied number. It may use a table of up to 128 MB. |
+
+A key with up to 16 numbers takes about 100 more bytes for each. In return, its step doesn't slow
+down lookups or other such keys, until more than 500 of them share it.
+
+An ended series takes no memory, though the map's tables keep their capacity for later use. Cutting
+each occurrence of an undivided series as it passes takes no more as time goes on.
+
+### What can be slow or run out of memory
+- **A division has no limit on its count of parts,** so a count in the billions runs out of memory.
+  Likewise, only your allowance limits a booking's skips.
+- **A divided series may grow with each cut,** even if you only cut its occurrences as they pass.
+- **A shift can take seconds if many other keys cross the shifted pattern.** For instance, it takes
+  8 s with 100,000 keys in the exceptions of a series whose parts have 200 different steps.
+- **`earliest_start` has no time limit,** and no method is known that's always fast for its problem.
+  It can take minutes or far longer if the new step is in the billions or more, and keys with
+  *different* steps and billions of numbers only just cover it between them. Those can be separate
+  series, or the parts of one that was divided unevenly and has also given up a number, by a cut, a
+  skip or a removal. Dividing a series doesn't cause that by itself.
 
 ## What's proved
+Stet's prover checks these rules for every input, within the limits at the end of this section.
+
 **Keys and collisions**
 - No number has two owners, and `owner` and `get` find the one that it has.
 - Two keys are equal exactly when they cover the same numbers, counting those past the largest Int.
@@ -224,7 +229,7 @@ unevenly and has also given up a number, by a cut, a skip or a removal.
   tested.
 
 ## What's only tested
-- Speed. The tests have cases that would run out of time unless:
+- No speed is proved. The tests have cases that would run out of time unless:
   - a distant collision is found at once;
   - `earliest_start` skips long blocked stretches, even of a key that's in many pieces;
   - a booking, a walk of exceptions and a shift don't step through a series' numbers;
@@ -233,10 +238,10 @@ unevenly and has also given up a number, by a cut, a skip or a removal.
   - shifting a series of many keys doesn't compare each of them with most of the map's;
   - a short key isn't compared with most of the map's keys;
   - dividing a series, however often, doesn't stall a search.
-- That a search keeps up with a walk, which test/search_speed.stet times.
-- That a program which calls the package can be released. The scripts in test/ release this page's
-  examples, a program that makes every call, and one whose values can't be copied.
-- Which number a shift's `Overflow` names, if several wouldn't fit.
-- Memory: that ended series, and an undivided series' occurrences that are cut as they pass, don't
-  use it up.
-- Values other than Ints, edits in place, the defaults of optional arguments, and the messages.
+- The script test/search_speed.stet checks that a search keeps up with a walk.
+- The other scripts in test/ check that a program which calls the package can be released. They
+  release and run this page's examples, a program that makes every call, and one whose values can't
+  be copied.
+- A test checks that neither ended series nor an undivided series' passing cuts use up memory.
+- Tests also cover values other than Ints, edits in place, copies of a map, the defaults of optional
+  arguments, the messages, and which number a shift's `Overflow` names if several wouldn't fit.
