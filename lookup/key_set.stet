@@ -68,7 +68,7 @@ pub fn KeySet.first_collision(self, key: Progression, edit work: Budget) -> Coll
   claim is_real_and_first(result, [key], owner => @holds(owner))
 
   var earliest: Collision? = none, cursor = first_slot(key)
-  while @next_candidate(key, edit cursor) is some(other) {
+  while @first_from(cursor) is some(other) {
     invariant is_real_and_first(earliest, [key], owner => @has_passed(owner, cursor))
     decreases @count_from(cursor)
 
@@ -76,6 +76,8 @@ pub fn KeySet.first_collision(self, key: Progression, edit work: Budget) -> Coll
     if key.first_shared(other) is some(number) {
       earliest = sooner(earliest, Collision { number, owner: other })
     }
+
+    @skip_past(other, key, edit cursor)
   }
 
   earliest
@@ -90,7 +92,7 @@ pub fn KeySet.all_meeting(self, key: Progression) -> List<Progression> {
   claim are_all_apart(result)
 
   var met = List<Progression>(), cursor = first_slot(key)
-  while @next_candidate(key, edit cursor) is some(other) {
+  while @first_from(cursor) is some(other) {
     invariant every owner: Progression {
       met.has(owner) == (@has_passed(owner, cursor) and not are_apart(key, owner))
     }
@@ -98,38 +100,29 @@ pub fn KeySet.all_meeting(self, key: Progression) -> List<Progression> {
     decreases @count_from(cursor)
 
     if key.first_shared(other) is not none { met.push(other) }
+    @skip_past(other, key, edit cursor)
   }
 
   met
 }
 
-// Returns the next key that might meet `key`, and moves the cursor past it, and past any after it
-// that can't. It's inline since a call would add a few percent to every lookup.
-inline fn KeySet.next_candidate(self, key: Progression, edit cursor: Slot) -> Progression? {
-  claim if result is some(found) {
-    @has_passed(found, cursor)
-      and not @has_passed(found, old cursor)
-      and @count_from(cursor) < @count_from(old cursor)
-  } else {
-    cursor == old cursor
-      and every other: Progression { @has_passed(other, cursor) == @holds(other) }
-  }
-
+// Moves a search for `key` past the key that it has just visited, and any after that which it can't
+// meet. It's inline since a call would slow every lookup.
+inline fn KeySet.skip_past(self, visited: Progression, key: Progression, edit cursor: Slot) {
+  proved require @first_from(cursor) == visited
+  claim @has_passed(visited, cursor) and @count_from(cursor) < @count_from(old cursor)
   claim every other: Progression {
     if @has_passed(other, cursor) {
-      @has_passed(other, old cursor) or result == other or are_apart(key, other)
+      @has_passed(other, old cursor) or other == visited or are_apart(key, other)
     }
   }
 
-  candidate = try @first_from(cursor)
-  cursor = next_slot(key, candidate)
+  cursor = next_slot(key, visited)
   prove every entry in @slots.entries() {
-    if slot_of(candidate) < entry.key < cursor { are_apart(key, entry.value) }
+    if slot_of(visited) < entry.key < cursor { are_apart(key, entry.value) }
   } by {
-    skipped_is_apart(key, candidate, entry.value)
+    skipped_is_apart(key, visited, entry.value)
   }
-
-  candidate
 }
 
 spec fn KeySet.has_passed(self, key: Progression, cursor: Slot) -> Bool {
