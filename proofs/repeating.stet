@@ -31,8 +31,6 @@ proof fn pieces_keep_values<V: Owned>(
   } by {
     if after.owner(n) is some(owner) {
       prove before.owner(n) == if pieces.has(owner) { key } else { owner }
-    } else {
-      prove before.owner(n) is none
     }
   }
 }

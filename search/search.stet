@@ -83,7 +83,6 @@ fn by_skipping_any_layout(
     var turn = Turn { units: first_turn_windows * units_per_key * (stored.size + 1) }
     proof same_numbers_block_alike(stored, keys.compact, step, low, end)
     while turn.units < most_units {
-      invariant turn.units >= 1
       decreases Int.max_value() - turn.units
 
       answer = turn.first_answer(Layout.all, (tried, edit work) => match tried {

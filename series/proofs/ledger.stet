@@ -56,14 +56,7 @@ proof fn freed_numbers_were_held(
     can_give_up(before.gaps, before.pattern, freed)
   }
 
-  spec offset = offset_of(before.pattern)
   prove every gap in freed { gap.covers(as_integer(gap.start)) and key.covers(gap.start) }
-  prove key.covers(key.start - offset + offset) and key.start >= before.pattern.start
-  prove every place: i128 {
-    if any_covers(freed, place + offset) { key.covers(place + offset) }
-  } by {
-    progression.split_at(key, pieces, freed, place + offset)
-  }
 }
 
 // A gap moves to the places of its numbers, which no earlier one has.
